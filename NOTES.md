@@ -1,0 +1,14 @@
+# Notes
+
+## Open questions about the spec
+- **Is a loop that no gap passes through still over-dimensioning?** Taken as yes. The whole drawing is rejected, and no gap is answered.
+- **May both limits lie on one side of the intended length,** as in a shaft of `20 -0.007 -0.020`? Taken as yes, since fits are drawn that way.
+- **Is a gap that can close to exactly zero an overlap?** Taken as no. It's reported as touching.
+
+## Rules that must always hold
+1. No part that's made within its tolerances has a gap outside the limits that I'm given, and a part can reach each of those limits.
+2. The links that I'm shown are my own dimensions. They run from the one feature to the other, and add up to the answer.
+3. A dimension that's followed backward is negated, and its limits are swapped.
+4. A drawing that locates a feature by two chains is rejected, even if their lengths agree, and the dimensions that are named really compete.
+5. Features that no chain connects get no answer, and those that one does connect get one.
+6. Rounding never hides a possible overlap.
