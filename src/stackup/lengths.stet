@@ -1,0 +1,103 @@
+// Exact lengths, and the units in which they're read and shown.
+
+// Millimetres, counted in whole picometres. An inch is exactly 25.4 mm, so metric and inch
+// dimensions add up without rounding.
+pub type Millimetres = Decimal(9)
+
+// This is about all that 64 bits hold. It's symmetric, so that every length can be negated.
+pub type Length = Millimetres where -9_000_000_000 <= it <= 9_000_000_000
+
+pub table Unit | symbol: Str | picometres: Int   | usual_places: Places {
+  micrometre   | "um"        | 1_000_000         | 1
+  millimetre   | "mm"        | 1_000_000_000     | 3
+  centimetre   | "cm"        | 10_000_000_000    | 4
+  metre        | "m"         | 1_000_000_000_000 | 6
+  thou         | "thou"      | 25_400_000        | 1
+  inch         | "in"        | 25_400_000_000    | 4
+}
+
+// Twelve places show a picometre in the largest unit.
+pub type Places = Int where 0 <= it <= 12
+
+pub fn Unit.from_symbol(symbol: Str) -> Unit? {
+  Unit.all.first_where(unit => unit.symbol == symbol)
+}
+
+// A number as it's written, before its unit is applied.
+pub type Number = Decimal(9)
+
+// Returns the length that's `number` of this unit, or none if no Length is exactly that.
+pub fn Unit.length(self, number: Number) -> Length? {
+  // A length is never rounded on its way in.
+  claim if result is some(length) { length.units * 1_000_000_000 == number.units * @picometres }
+
+  scaled = i128(number.units) * @picometres
+  if scaled % 1_000_000_000 != 0 { return none }
+  from_picometres(scaled / 1_000_000_000)
+}
+
+// Returns none if that's too long for a Length.
+pub fn from_picometres(picometres: i128) -> Length? {
+  claim (result is not none) == fits(picometres)
+  claim if result is some(length) { length.units == picometres }
+
+  Length.of(Millimetres.units(try Int.of(picometres)))
+}
+
+pub spec fn fits(picometres: Int) -> Bool {
+  -9_000_000_000_000_000_000 <= picometres <= 9_000_000_000_000_000_000
+}
+
+// How lengths are shown.
+pub data Scale { unit: Unit, places: Places }
+
+// A length as it's shown. 1.25 is the digits 125, with two places.
+pub data Figure { digits: i128, places: Places }
+
+const powers_of_ten: [Int; 13] = [
+  1, 10, 100, 1_000, 10_000, 100_000, 1_000_000, 10_000_000, 100_000_000, 1_000_000_000,
+  10_000_000_000, 100_000_000_000, 1_000_000_000_000,
+]
+
+// Returns the largest figure that isn't above the length. Use it for a lower limit.
+pub fn Scale.round_down(self, length: Length) -> Figure {
+  claim result.places == @places
+  claim @excess(result.digits, length) <= 0 < @excess(result.digits + 1, length)
+
+  // However slight an overlap is, it still shows as one.
+  claim (result.digits < 0) == (length < 0)
+
+  @round(length, :floor)
+}
+
+// Returns the smallest figure that isn't below the length. Use it for an upper limit.
+pub fn Scale.round_up(self, length: Length) -> Figure {
+  claim result.places == @places
+  claim @excess(result.digits - 1, length) < 0 <= @excess(result.digits, length)
+
+  @round(length, :ceiling)
+}
+
+pub fn Scale.round_to_nearest(self, length: Length) -> Figure { @round(length, :half_even) }
+
+pub fn Scale.is_exact(self, length: Length) -> Bool { @round_down(length) == @round_up(length) }
+
+fn Scale.round(self, length: Length, rounding: Round) -> Figure {
+  scaled = i128(length.units) * powers_of_ten[@places]
+  digits = scaled.div_round(@unit.picometres, rounding) else panic("a unit isn't zero")
+  Figure { digits, places: @places }
+}
+
+// Positive if a figure with these digits is longer than the length, and negative if it's shorter.
+pub spec fn Scale.excess(self, digits: Int, length: Length) -> Int {
+  digits * @unit.picometres - length.units * 10.power(@places)
+}
+
+pub Figure is Shown {
+  fn text(self) -> Text {
+    sign = if @digits < 0 { "-" } else { "" }
+    padded = @digits.abs().text().pad_start(@places + 1, '0')
+    point = padded.size - @places
+    if @places == 0 { "{sign}{padded}" } else { "{sign}{padded[..point]}.{padded[point..]}" }
+  }
+}
