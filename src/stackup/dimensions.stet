@@ -1,0 +1,74 @@
+// Dimensions, and what each contributes when a chain follows it.
+import ./lengths { Length }
+
+// A distance along the axis: what's intended, and the least and most that it may really be. The
+// nominal value can be outside the limits, as it is for a shaft that's always made undersize.
+pub data Span { nominal: Length, smallest: Length, largest: Length } where smallest <= largest
+
+pub type ToleranceError = limits_crossed | too_long
+
+// Returns the span of a length that may run `over` more or `under` less than intended. To put both
+// limits on one side of the length, make one of the amounts negative.
+pub fn Span.toleranced(nominal: Length, over: Length, under: Length) -> Span {
+  claim if succeeds {
+    result.nominal == nominal
+      and result.smallest == nominal - under
+      and result.largest == nominal + over
+  }
+
+  if over < -under { fail ToleranceError.limits_crossed }
+  smallest = sum(nominal, -under) else fail ToleranceError.too_long
+  largest = sum(nominal, over) else fail ToleranceError.too_long
+  Span { nominal, smallest, largest }
+}
+
+fn sum(a: Length, b: Length) -> Length? { Length.of(try a.checked_add(b)) }
+
+// Says that the feature `to` lies `span` further along the axis than the feature `from`.
+pub data Dimension { name: Text, from: Text, to: Text, span: Span }
+
+pub type Direction = forward | backward
+
+// A dimension as a chain follows it.
+pub data Link { dimension: Dimension, direction: Direction }
+
+// The feature that the link leaves.
+pub fn Link.from(self) -> Str {
+  match @direction {
+    :forward => @dimension.from
+    :backward => @dimension.to
+  }
+}
+
+// The feature that the link arrives at.
+pub fn Link.to(self) -> Str {
+  match @direction {
+    :forward => @dimension.to
+    :backward => @dimension.from
+  }
+}
+
+pub fn Link.reversed(self) -> Link {
+  Link {
+    dimension: @dimension,
+    direction: if @direction is :forward { :backward } else { :forward },
+  }
+}
+
+// What the link adds to its chain.
+pub fn Link.contribution(self) -> Span {
+  claim if @direction is :forward { result == @dimension.span }
+
+  // Following a dimension backward negates it and swaps its limits.
+  claim if @direction is :backward {
+    result.nominal == -@dimension.span.nominal
+      and result.smallest == -@dimension.span.largest
+      and result.largest == -@dimension.span.smallest
+  }
+
+  span = @dimension.span
+  match @direction {
+    :forward => span
+    :backward => Span { nominal: -span.nominal, smallest: -span.largest, largest: -span.smallest }
+  }
+}
