@@ -1,0 +1,73 @@
+// What a chain of dimensions is, and what it adds up to.
+import ./dimensions { Dimension, Link, Span }
+import ./lengths
+
+// The links are all from `dimensions`, and lead from one feature to the other without a break.
+pub spec fn is_walk(dimensions: [Dimension], links: [Link], from: Str, to: Str) -> Bool {
+  if links.size == 0 { return from == to }
+  links[0].from() == from
+    and links[links.size - 1].to() == to
+    and (every i in 1..links.size { links[i - 1].to() == links[i].from() })
+    and (every link in links { dimensions.has(link.dimension) })
+}
+
+// A chain is a walk that uses no dimension twice.
+pub spec fn is_chain(dimensions: [Dimension], links: [Link], from: Str, to: Str) -> Bool {
+  is_walk(dimensions, links, from, to) and has_no_repeats(links)
+}
+
+pub spec fn has_no_repeats(links: [Link]) -> Bool {
+  every j in 0..links.size {
+    every i in 0..j { links[i].dimension != links[j].dimension }
+  }
+}
+
+// These sums are in picometres.
+pub spec fn nominal_sum(links: [Link]) -> Int {
+  links.sum(link => link.contribution().nominal.units)
+}
+
+pub spec fn smallest_sum(links: [Link]) -> Int {
+  links.sum(link => link.contribution().smallest.units)
+}
+
+pub spec fn largest_sum(links: [Link]) -> Int {
+  links.sum(link => link.contribution().largest.units)
+}
+
+pub spec fn adds_up_to(links: [Link], span: Span) -> Bool {
+  span.nominal.units == nominal_sum(links)
+    and span.smallest.units == smallest_sum(links)
+    and span.largest.units == largest_sum(links)
+}
+
+pub spec fn total_fits(links: [Link]) -> Bool {
+  lengths.fits(nominal_sum(links))
+    and lengths.fits(smallest_sum(links))
+    and lengths.fits(largest_sum(links))
+}
+
+// Returns the worst case of the links together, or none if that's too long for a Length.
+pub fn total(links: [Link]) -> Span? {
+  claim (result is not none) == total_fits(links)
+  claim if result is some(span) { adds_up_to(links, span) }
+
+  // The sums are wide, so that a chain may stray out of a Length's range and come back.
+  var nominal: i128 = 0, smallest: i128 = 0, largest: i128 = 0
+  for at, link in links {
+    invariant nominal == nominal_sum(links[..at])
+    invariant smallest == smallest_sum(links[..at])
+    invariant largest == largest_sum(links[..at])
+
+    span = link.contribution()
+    nominal += span.nominal.units
+    smallest += span.smallest.units
+    largest += span.largest.units
+  }
+
+  Span {
+    nominal: try lengths.from_picometres(nominal),
+    smallest: try lengths.from_picometres(smallest),
+    largest: try lengths.from_picometres(largest),
+  }
+}
