@@ -1,0 +1,125 @@
+// Locates each feature from one other, so that there's at most one chain between any two.
+import ./chains { has_no_repeats, is_chain, is_walk }
+import ./dimensions { Dimension, Direction, Link }
+
+// Each connected group of features has one datum. A feature is `depth` links away from its datum,
+// and `via` is the last of those links.
+pub data Location { datum: Text, depth: Size, via: Link? }
+
+pub type Forest {
+  pub readonly dimensions: List<Dimension>,
+  pub readonly locations: Map<Text, Location> = Map(),
+}
+  claim every feature, location in @locations {
+    is_anchored(@dimensions, @locations, feature, location)
+  }
+
+// The feature is a datum, or is one link further from its datum than another feature is.
+pub spec fn is_anchored(
+  dimensions: [Dimension],
+  locations: Map<Text, Location>,
+  feature: Str,
+  location: Location,
+) -> Bool {
+  link = location.via else return location.datum == feature and location.depth == 0
+  parent = locations.get(link.from()) else return false
+  link.to() == feature
+    and dimensions.has(link.dimension)
+    and parent.datum == location.datum
+    and parent.depth + 1 == location.depth
+}
+
+// Returns a forest in which no feature is located yet.
+pub fn Forest.new(take dimensions: List<Dimension>) -> Forest { Forest { dimensions } }
+
+pub fn Forest.has(self, feature: Str) -> Bool { @locations.has(feature) }
+
+pub fn Forest.add_datum(edit self, feature: Str) {
+  require not @has(feature)
+
+  @locations[feature] = Location { datum: feature, depth: 0, via: none }
+}
+
+// Locates a new feature, by following the dimension at `index` from one that's already located.
+pub fn Forest.extend(edit self, index: Size, direction: Direction) {
+  link = Link { dimension: @dimensions[index], direction }
+  parent = @locations.get(link.from()) else panic("a link starts at a located feature")
+  if @has(link.to()) { panic("a feature is only located once") }
+  location = Location { datum: parent.datum, depth: parent.depth + 1, via: link }
+  @locations[link.to()] = location
+}
+
+pub spec fn Forest.share_a_datum(self, a: Str, b: Str) -> Bool {
+  @locations.get(a) is some(first)
+    and @locations.get(b) is some(second)
+    and first.datum == second.datum
+}
+
+// Returns true if the dimension is the one that locates either of its ends.
+pub fn Forest.uses(self, dimension: Dimension) -> Bool {
+  @is_located_by(dimension.from, dimension) or @is_located_by(dimension.to, dimension)
+}
+
+pub fn Forest.is_located_by(self, feature: Str, dimension: Dimension) -> Bool {
+  @locations.get(feature) is some(location)
+    and location.via is some(link)
+    and link.dimension == dimension
+}
+
+// Returns the chain between two features, or none if they have different datums. It takes time in
+// proportion to the chain's length.
+pub fn Forest.chain(self, from: Str, to: Str) -> List<Link>? {
+  require @has(from), @has(to)
+  claim terminates
+  claim (result is not none) == @share_a_datum(from, to)
+  claim if result is some(links) { is_chain(@dimensions, links, from, to) }
+  claim if result is some(links) {
+    every link in links { @uses(link.dimension) }
+  }
+
+  if @locations[from].datum != @locations[to].datum { return none }
+
+  // The deeper end climbs toward the datum, until the two meet.
+  var near = from, far = to, from_start = List<Link>(), from_end = List<Link>()
+  while near != far {
+    invariant @share_a_datum(near, far)
+    invariant @is_climb(from_start, from, near, far)
+    invariant @is_climb(from_end, to, far, near)
+    invariant every a in from_start {
+      every b in from_end { a.from() != b.from() }
+    }
+
+    decreases @locations[near].depth + @locations[far].depth
+
+    if @locations[near].depth >= @locations[far].depth {
+      near = @climb(near, edit from_start)
+    } else {
+      far = @climb(far, edit from_end)
+    }
+  }
+
+  from_start + from_end.reversed().map(link => link.reversed())
+}
+
+// Adds the link that leads from the feature toward its datum, and returns where that arrives.
+fn Forest.climb(self, feature: Str, edit links: List<Link>) -> Str {
+  if @locations[feature].via is not some(link) { panic("only a datum has no link") }
+  links.push(link.reversed())
+  link.from()
+}
+
+spec fn Forest.depth(self, feature: Str) -> Int {
+  if @locations.get(feature) is some(location) { location.depth } else { 0 }
+}
+
+// The links lead from `start` toward its datum as far as `reached`, and have left no feature that
+// the climb from the other end, now at `other`, could still come to.
+spec fn Forest.is_climb(self, links: [Link], start: Str, reached: Str, other: Str) -> Bool {
+  is_chain(@dimensions, links, start, reached) and every link in links {
+    @locations.get(link.from()) is some(location)
+      and location.via == link.reversed()
+      and location.depth > @depth(reached)
+      and location.depth >= @depth(other)
+      and link.from() != other
+  }
+}
