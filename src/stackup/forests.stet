@@ -42,6 +42,14 @@ pub fn Forest.add_datum(edit self, feature: Str) {
 
 // Locates a new feature, by following the dimension at `index` from one that's already located.
 pub fn Forest.extend(edit self, index: Size, direction: Direction) {
+  require index < @dimensions.size
+  claim every feature: Text {
+    @has(feature)
+      == ((old self).has(feature)
+        or feature == @dimensions[index].from
+        or feature == @dimensions[index].to)
+  }
+
   link = Link { dimension: @dimensions[index], direction }
   parent = @locations.get(link.from()) else panic("a link starts at a located feature")
   if @has(link.to()) { panic("a feature is only located once") }

@@ -1,0 +1,163 @@
+// A drawing in which no feature is located more than one way.
+import graph
+import ./chains { is_chain }
+import ./dimensions { Dimension, Direction, Link }
+import ./forests { Forest }
+
+pub type Drawing { pub readonly forest: Forest }
+  // No dimension is spare: each locates a feature, so none can close a loop.
+  claim every dimension in @forest.dimensions { @forest.uses(dimension) }
+
+// Why a drawing is rejected.
+pub type Rejection =
+  | repeated_feature(feature: Text)
+  | repeated_dimension(dimension: Text)
+  | undeclared_feature(dimension: Text, feature: Text)
+  | same_ends(dimension: Text)
+  | over_dimensioned(Conflict)
+
+// `dimension` is the first in the drawing that closes a loop, and `rival` is the chain of earlier
+// dimensions that already joins its ends. `others` names the later ones that also close loops.
+pub data Conflict { dimension: Dimension, rival: List<Link>, others: List<Text> }
+
+// Checks a drawing, in time that's about in proportion to its size.
+pub fn Drawing.new(features: [Text], dimensions: [Dimension]) -> Drawing {
+  claim if succeeds { result.forest.dimensions == dimensions }
+  claim if succeeds {
+    every feature: Text { result.forest.has(feature) == features.has(feature) }
+  }
+
+  // A drawing is accepted only if it's well formed, and then nothing but a real loop rejects it.
+  claim if is_well_formed(features, dimensions) {
+    succeeds or fails :over_dimensioned(_)
+  } else {
+    fails
+  }
+
+  claim if fails :over_dimensioned(conflict) { competes(dimensions, conflict) }
+
+  check_names(features, dimensions)
+  forest = locate(features, dimensions)
+  spare = dimensions.filter(dimension => not forest.uses(dimension))
+  if spare.first() is some(dimension) {
+    rival = forest.chain(dimension.from, dimension.to) else panic("a spare dimension closes a loop")
+    others = spare[1..].map(other => other.name)
+    fail Rejection.over_dimensioned(Conflict { dimension, rival, others })
+  }
+
+  Drawing { forest }
+}
+
+// The conflict's dimension and its rival are separate chains between the same two features.
+pub spec fn competes(dimensions: [Dimension], conflict: Conflict) -> Bool {
+  dimensions.has(conflict.dimension)
+    and is_chain(dimensions, conflict.rival, conflict.dimension.from, conflict.dimension.to)
+    and every link in conflict.rival { link.dimension != conflict.dimension }
+}
+
+// No name is given twice, and each dimension joins two different features of the drawing.
+pub spec fn is_well_formed(features: [Text], dimensions: [Dimension]) -> Bool {
+  are_distinct(features) and are_valid(dimensions, features)
+}
+
+pub spec fn are_distinct(features: [Text]) -> Bool {
+  every j in 0..features.size { not features[..j].has(features[j]) }
+}
+
+pub spec fn are_valid(dimensions: [Dimension], features: [Text]) -> Bool {
+  every j, dimension in dimensions {
+    features.has(dimension.from)
+      and features.has(dimension.to)
+      and dimension.from != dimension.to
+      and every i in 0..j { dimensions[i].name != dimension.name }
+  }
+}
+
+fn check_names(features: [Text], dimensions: [Dimension]) {
+  claim succeeds == is_well_formed(features, dimensions)
+  claim never fails :over_dimensioned(_)
+
+  var declared = Set<Text>()
+  for at, feature in features {
+    invariant every name: Text { declared.has(name) == features[..at].has(name) }
+    invariant are_distinct(features[..at])
+
+    if declared.has(feature) { fail Rejection.repeated_feature(feature) }
+    declared.add(feature)
+  }
+
+  var names = Set<Text>()
+  for at, dimension in dimensions {
+    invariant every name: Text {
+      names.has(name) == dimensions[..at].any(done => done.name == name)
+    }
+
+    invariant are_valid(dimensions[..at], features)
+
+    Dimension { name, from, to, .. } = dimension
+    if names.has(name) { fail Rejection.repeated_dimension(name) }
+    if not declared.has(from) { fail Rejection.undeclared_feature(name, from) }
+    if not declared.has(to) { fail Rejection.undeclared_feature(name, to) }
+    if from == to { fail Rejection.same_ends(name) }
+    names.add(name)
+  }
+}
+
+// Locates every feature, from the first one of its group.
+fn locate(features: [Text], dimensions: [Dimension]) -> Forest {
+  proved require are_valid(dimensions, features)
+  claim result.dimensions == dimensions
+  claim every feature: Text { result.has(feature) == features.has(feature) }
+
+  exits = exits_without_loops(features, dimensions)
+  var forest = Forest.new(dimensions)
+  for start, datum in features {
+    invariant has_only(forest, features)
+
+    if forest.has(datum) { continue }
+    forest.add_datum(datum)
+    var pending: List<Size> = [start]
+    while pending.pop() is some(at) {
+      invariant has_only(forest, features)
+
+      for exit in exits[at] {
+        invariant has_only(forest, features)
+
+        if forest.has(features[exit.feature]) { continue }
+        forest.extend(exit.dimension, exit.direction)
+        prove features.has(dimensions[exit.dimension].from)
+          and features.has(dimensions[exit.dimension].to)
+        pending.push(exit.feature)
+      }
+    }
+  }
+
+  forest
+}
+
+spec fn has_only(forest: Forest, features: [Text]) -> Bool {
+  every feature: Text {
+    if forest.has(feature) { features.has(feature) }
+  }
+}
+
+// A way to leave a feature. It has the positions of the dimension, and of the feature it leads to.
+type Exit { dimension: Size, direction: Direction, feature: Size }
+
+// Returns each feature's exits. A dimension is left out if earlier ones already join its ends, so
+// that a rejection blames the dimension that was drawn last.
+fn exits_without_loops(features: [Text], dimensions: [Dimension]) -> List<List<Exit>> {
+  var positions = Map<Text, Size>()
+  for position, feature in features { positions[feature] = position }
+
+  var exits = List.filled(features.size, List<Exit>()), joined = graph.UnionFind.new()
+  for index, dimension in dimensions {
+    from = positions[dimension.from]
+    to = positions[dimension.to]
+    if not joined.union(from, to) { continue }
+    exits[from].push(Exit { dimension: index, direction: :forward, feature: to })
+    exits[to].push(Exit { dimension: index, direction: :backward, feature: from })
+  }
+
+  exits
+}

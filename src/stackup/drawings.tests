@@ -1,0 +1,54 @@
+import ./dimensions { Span }
+import ./lengths
+
+// Builds a drawing of the features a to f. "ab" is a dimension from a to b, whose length is how far
+// apart those letters are, so all chains between two features agree.
+fn drawn(names: Str) -> Drawing {
+  dimensions = names.words().map(name => {
+    length = lengths.Millimetres(Int(name[1]) - Int(name[0]))
+    Dimension {
+      name,
+      from: name[..1],
+      to: name[1..2],
+      span: Span { nominal: length, smallest: length, largest: length },
+    }
+  })
+
+  Drawing.new("a b c d e f".words().map(name => Text(name)), dimensions)
+}
+
+fn conflict_in(names: Str) -> Text? {
+  _ = drawn(names) catch :over_dimensioned(conflict) {
+    rival = conflict.rival.map(link => link.dimension.name).join(" ")
+    return "{conflict.dimension.name} against {rival}; {conflict.others.join(" ")}"
+  }
+
+  none
+}
+
+test "chains, branches and separate groups are accepted" {
+  expect conflict_in(each("", "ab bc cd", "ab ac da", "ab cd ef", "ab cd bc")) is none
+}
+
+test "a feature that two chains locate is rejected, even though their lengths agree" {
+  expect conflict_in("ab bc cd ad") == "ad against ab bc cd; "
+  expect conflict_in("ab ab2") == "ab2 against ab; "
+  expect conflict_in("ab ba") == "ba against ab; "
+}
+
+test "only the dimensions on the loop are named" {
+  expect conflict_in("ab bc cd ce ef de") == "de against cd ce; "
+  expect conflict_in("ab de ef fd") == "fd against ef de; "
+}
+
+test "later dimensions that close loops are named too" {
+  expect conflict_in("ab bc ac de ed ca") == "ac against ab bc; ed ca"
+}
+
+test "names have to be unique and declared" {
+  expect Drawing.new(["a", "b", "a"], []) fails :repeated_feature("a")
+  expect drawn("ab cd ab") fails :repeated_dimension("ab")
+  expect drawn("az") fails :undeclared_feature("az", "z")
+  expect drawn("za") fails :undeclared_feature("za", "z")
+  expect drawn("aa") fails :same_ends("aa")
+}
