@@ -116,7 +116,7 @@ fn Forest.climb(self, feature: Str, edit links: List<Link>) -> Str {
   link.from()
 }
 
-spec fn Forest.depth(self, feature: Str) -> Int {
+pub spec fn Forest.depth(self, feature: Str) -> Int {
   if @locations.get(feature) is some(location) { location.depth } else { 0 }
 }
 

@@ -1,7 +1,8 @@
 // What a gap means for real parts. These are only proofs, and none of this is built.
-import ./chains { is_walk, largest_sum, smallest_sum }
+import ./chains { is_chain, is_walk, largest_sum, smallest_sum }
 import ./dimensions { Dimension, Link, Span }
 import ./drawings { Drawing }
+import ./forests { Forest }
 import ./gaps
 
 // A part as it was made: where each feature really is, in picometres.
@@ -38,4 +39,59 @@ proof fn walk_is_covered(dimensions: [Dimension], links: [Link], from: Str, to: 
   if links.last() is some(last) {
     walk_is_covered(dimensions, links[..links.size - 1], from, last.from(), made)
   }
+}
+
+// A drawing that's accepted has no two different chains between the same features.
+pub proof fn there_is_only_one_chain(drawing: Drawing, a: [Link], b: [Link], from: Str, to: Str) {
+  require is_chain(drawing.forest.dimensions, a, from, to)
+  require is_chain(drawing.forest.dimensions, b, from, to)
+  claim a == b
+
+  // A chain climbs toward the datum and then descends. There's only one way up from a feature, and
+  // one way down to it, so two chains that both start up or both end down share that link.
+  forest = drawing.forest
+  if starts_up(forest, a) and starts_up(forest, b) {
+    prove a[0] == b[0]
+    there_is_only_one_chain(drawing, a[1..], b[1..], a[0].to(), to)
+  } else if ends_down(forest, a) and ends_down(forest, b) {
+    prove a[a.size - 1] == b[b.size - 1]
+    there_is_only_one_chain(drawing, a[..a.size - 1], b[..b.size - 1], from, a[a.size - 1].from())
+  } else {
+    // Otherwise one of them only descends and one only climbs, so both are empty.
+    cannot_turn_up(drawing, a, from, to)
+    cannot_turn_up(drawing, b, from, to)
+  }
+}
+
+proof fn cannot_turn_up(drawing: Drawing, links: [Link], from: Str, to: Str) {
+  require is_chain(drawing.forest.dimensions, links, from, to)
+
+  spec forest = drawing.forest
+  spec descent = forest.depth(to) - forest.depth(from)
+
+  claim -links.size <= descent <= links.size
+  claim if not starts_up(forest, links) { descent == links.size }
+  claim if not ends_down(forest, links) { descent == -links.size }
+  claim if links.size > 0 { starts_up(forest, links) or ends_down(forest, links) }
+
+  if links.last() is some(last) {
+    before = links[..links.size - 1]
+    cannot_turn_up(drawing, before, from, last.from())
+    prove forest.uses(last.dimension)
+    prove leads_down(forest, last) != leads_down(forest, last.reversed())
+    prove if ends_down(forest, before) { leads_down(forest, last) }
+  }
+}
+
+// The link is the one that locates the feature it arrives at.
+spec fn leads_down(forest: Forest, link: Link) -> Bool {
+  forest.locations.get(link.to()) is some(location) and location.via == link
+}
+
+spec fn starts_up(forest: Forest, links: [Link]) -> Bool {
+  links.first() is some(first) and leads_down(forest, first.reversed())
+}
+
+spec fn ends_down(forest: Forest, links: [Link]) -> Bool {
+  links.last() is some(last) and leads_down(forest, last)
 }
