@@ -1,15 +1,16 @@
 // What a gap means for real parts. These are only proofs, and none of this is built.
 import ./chains { is_chain, is_walk, largest_sum, smallest_sum }
-import ./dimensions { Dimension, Link, Span }
+import ./dimensions { Dimension, Direction, Link, Span }
 import ./drawings { Drawing }
 import ./forests { Forest }
 import ./gaps
 
-// A part as it was made: where each feature really is, in picometres.
-pub spec data Part { positions: SpecMap<Text, Int> }
+// A part as it was made: where each feature really is.
+pub spec data Part { positions: SpecMap<Text, Position> }
+pub spec data Position { picometres: Int }
 
 pub spec fn Part.distance(self, from: Str, to: Str) -> Int {
-  (@positions.get(to) else 0) - (@positions.get(from) else 0)
+  (@positions.get(to)?.picometres else 0) - (@positions.get(from)?.picometres else 0)
 }
 
 pub spec fn Part.meets(self, dimensions: [Dimension]) -> Bool {
@@ -94,4 +95,106 @@ spec fn starts_up(forest: Forest, links: [Link]) -> Bool {
 
 spec fn ends_down(forest: Forest, links: [Link]) -> Bool {
   links.last() is some(last) and leads_down(forest, last)
+}
+
+// The limits are no wider than they have to be: for each, there's a good part that reaches it.
+pub proof fn each_limit_is_reached(drawing: Drawing, from: Str, to: Str) {
+  claim if gaps.gap(drawing, from, to) returns gap {
+    any made: Part {
+      made.meets(drawing.forest.dimensions) and made.distance(from, to) == gap.span.smallest.units
+    }
+  }
+
+  claim if gaps.gap(drawing, from, to) returns gap {
+    any made: Part {
+      made.meets(drawing.forest.dimensions) and made.distance(from, to) == gap.span.largest.units
+    }
+  }
+
+  if gaps.gap(drawing, from, to) returns gap {
+    worst_part_exists(drawing, WorstCase { links: gap.links, stretched: :backward }, from, to)
+    worst_part_exists(drawing, WorstCase { links: gap.links, stretched: :forward }, from, to)
+  }
+}
+
+// The dimensions that `links` follows in the direction `stretched` are made as long as they may be,
+// and all others as short.
+spec data WorstCase { links: List<Link>, stretched: Direction }
+
+spec fn WorstCase.length(self, dimension: Dimension) -> Int {
+  is_stretched = @links.has(Link { dimension, direction: @stretched })
+  if is_stretched { dimension.span.largest.units } else { dimension.span.smallest.units }
+}
+
+spec fn WorstCase.travel(self, link: Link) -> Int {
+  if link.direction is :forward { @length(link.dimension) } else { -@length(link.dimension) }
+}
+
+spec fn WorstCase.position(self, forest: Forest, feature: Str) -> Int {
+  decreases forest.depth(feature)
+
+  location = forest.locations.get(feature) else return 0
+  link = location.via else return 0
+  @position(forest, link.from()) + @travel(link)
+}
+
+spec fn WorstCase.place(self, forest: Forest, features: [Text]) -> SpecMap<Text, Position> {
+  claim every feature in features {
+    result.get(feature)?.picometres == @position(forest, feature)
+  }
+
+  last = features.last() else return SpecMap<Text, Position>()
+  position = Position { picometres: @position(forest, last) }
+  @place(forest, features[..features.size - 1]).with_entry(last, position)
+}
+
+spec fn WorstCase.is_made_as(self, made: Part, dimensions: [Dimension]) -> Bool {
+  every dimension in dimensions {
+    made.distance(dimension.from, dimension.to) == @length(dimension)
+  }
+}
+
+spec fn WorstCase.limit(self, links: [Link]) -> Int {
+  if @stretched is :forward { largest_sum(links) } else { smallest_sum(links) }
+}
+
+proof fn worst_part_exists(drawing: Drawing, worst: WorstCase, from: Str, to: Str) {
+  spec forest = drawing.forest
+
+  require is_chain(forest.dimensions, worst.links, from, to)
+
+  claim any made: Part {
+    made.meets(forest.dimensions) and made.distance(from, to) == worst.limit(worst.links)
+  }
+
+  made = Part { positions: worst.place(forest, forest.locations.keys()) }
+  prove every dimension in forest.dimensions {
+    made.distance(dimension.from, dimension.to) == worst.length(dimension)
+  } by {
+    prove forest.uses(dimension)
+    prove forest.has(dimension.from) and forest.has(dimension.to)
+    prove worst.position(forest, dimension.to) - worst.position(forest, dimension.from)
+      == worst.length(dimension)
+  }
+
+  prove every link in worst.links { worst.travel(link) == worst.limit([link]) }
+  walk_reaches_its_limit(forest.dimensions, worst, made, worst.links, from, to)
+  prove made.meets(forest.dimensions)
+}
+
+proof fn walk_reaches_its_limit(
+  dimensions: [Dimension],
+  worst: WorstCase,
+  made: Part,
+  links: [Link],
+  from: Str,
+  to: Str,
+) {
+  require worst.is_made_as(made, dimensions), is_walk(dimensions, links, from, to)
+  require every link in links { worst.travel(link) == worst.limit([link]) }
+  claim made.distance(from, to) == worst.limit(links)
+
+  if links.last() is some(last) {
+    walk_reaches_its_limit(dimensions, worst, made, links[..links.size - 1], from, last.from())
+  }
 }
