@@ -1,0 +1,115 @@
+// Reads a drawing from text such as this. README.md describes the format.
+//
+//     units mm
+//     features floor rim tip
+//     dimension depth  floor -> rim  10.5 +0.2 0
+//     dimension pin    floor -> tip  0.39 ±0.005 in  # bought in
+import ./dimensions { Dimension, Span, ToleranceError }
+import ./drawings { Drawing }
+import ./lengths { Length, Number, Unit }
+
+// A drawing, and the unit that it's drawn in.
+pub data Sheet { drawing: Drawing, unit: Unit }
+
+pub data BadLine { number: Int, mistake: Mistake }
+
+pub type Mistake =
+  | units_not_first
+  | repeated_units
+  | unknown_unit(Text)
+  | unknown_statement(Text)
+  | malformed_dimension
+  | malformed_tolerance
+  | not_a_number(Text)
+  | inexact_number(Text)
+  | bad_limits(ToleranceError)
+
+// Fails with a BadLine, or with the Rejection of a drawing whose lines can all be read.
+pub fn Sheet.read(text: Str) -> Sheet {
+  var draft = Draft {}
+  for index, line in text.trim_prefix("\u{feff}").lines() {
+    draft.add(words_before_comment(line)) catch mistake {
+      fail BadLine { number: index + 1, mistake }
+    }
+  }
+
+  unit = draft.unit else fail BadLine { number: 1, mistake: :units_not_first }
+  Sheet { drawing: Drawing.new(draft.features, draft.dimensions), unit }
+}
+
+// Only a # that begins a word begins a comment, so a name such as hole#2 is kept whole.
+fn words_before_comment(line: Str) -> List<Str> {
+  var words = line.words().list()
+  if words.find_where(word => word.starts_with("#")) is some(at) { words.truncate(at) }
+  words
+}
+
+type Draft { unit: Unit? = none, features: List<Text> = [], dimensions: List<Dimension> = [] }
+
+fn Draft.add(edit self, words: [Str]) {
+  keyword = words.first() else return
+  unit = @unit else {
+    ["units", symbol] = words else fail Mistake.units_not_first
+    @unit = read_unit(symbol)
+    return
+  }
+
+  match keyword {
+    "units" => fail Mistake.repeated_units
+    "features" => for name in words[1..] { @features.push(name) }
+    "dimension" => @dimensions.push(read_dimension(words[1..], unit))
+    else => fail Mistake.unknown_statement(keyword)
+  }
+}
+
+fn read_unit(symbol: Str) -> Unit {
+  Unit.from_symbol(symbol) else fail Mistake.unknown_unit(symbol)
+}
+
+fn read_dimension(words: [Str], sheet_unit: Unit) -> Dimension {
+  [name, from, "->", to, nominal, ..] = words else fail Mistake.malformed_dimension
+  rest = words[5..]
+  span = if rest.last() is some(last) and last.bytes.all(byte => byte.is_letter()) {
+    read_span(nominal, rest[..rest.size - 1], read_unit(last))
+  } else {
+    read_span(nominal, rest, sheet_unit)
+  }
+
+  Dimension { name, from, to, span }
+}
+
+fn read_span(nominal: Str, tolerance: [Str], unit: Unit) -> Span {
+  length = read_length(nominal, unit)
+  (over, under) = read_tolerance(tolerance, unit)
+  Span.toleranced(length, over, under) catch error { fail Mistake.bad_limits(error) }
+}
+
+// Returns how far a length may run over and under. There's no default, since a tolerance that was
+// forgotten would make a gap look safer than it is.
+fn read_tolerance(words: [Str], unit: Unit) -> (Length, Length) {
+  if words is [upper, lower] {
+    return (read_deviation(upper, unit), -read_deviation(lower, unit))
+  }
+
+  [both] = words else fail Mistake.malformed_tolerance
+  digits = both.strip_prefix("±")
+    else both.strip_prefix("+-")
+    else both.strip_prefix("+/-")
+    else fail Mistake.malformed_tolerance
+  amount = read_length(digits, unit)
+  (amount, amount)
+}
+
+// Only zero may go without a sign, since "0.3 0.1" could mean +0.3 -0.1 or +0.3 +0.1.
+fn read_deviation(word: Str, unit: Unit) -> Length {
+  deviation = read_length(word, unit)
+  has_sign = word.starts_with("+") or word.starts_with("-")
+  if deviation != 0 and not has_sign { fail Mistake.malformed_tolerance }
+  deviation
+}
+
+fn read_length(word: Str, unit: Unit) -> Length {
+  if word.to_float() is none { fail Mistake.not_a_number(word) }
+  number = Number.read(word) else fail Mistake.inexact_number(word)
+  unit.length(number) else fail Mistake.inexact_number(word)
+}
