@@ -7,13 +7,13 @@ pub type Millimetres = Decimal(9)
 // This is about all that 64 bits hold. It's symmetric, so that every length can be negated.
 pub type Length = Millimetres where -9_000_000_000 <= it <= 9_000_000_000
 
-pub table Unit | symbol: Str | picometres: Int   | usual_places: Places {
-  micrometre   | "um"        | 1_000_000         | 1
-  millimetre   | "mm"        | 1_000_000_000     | 3
-  centimetre   | "cm"        | 10_000_000_000    | 4
-  metre        | "m"         | 1_000_000_000_000 | 6
-  thou         | "thou"      | 25_400_000        | 1
-  inch         | "in"        | 25_400_000_000    | 4
+pub table Unit | symbol: Str | plural: Str   | picometres: Int   | usual_places: Places {
+  micrometre   | "um"        | "micrometres" | 1_000_000         | 1
+  millimetre   | "mm"        | "millimetres" | 1_000_000_000     | 3
+  centimetre   | "cm"        | "centimetres" | 10_000_000_000    | 4
+  metre        | "m"         | "metres"      | 1_000_000_000_000 | 6
+  thou         | "thou"      | "thou"        | 25_400_000        | 1
+  inch         | "in"        | "inches"      | 25_400_000_000    | 4
 }
 
 // Twelve places show a picometre in the largest unit.

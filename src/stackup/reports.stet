@@ -1,0 +1,64 @@
+// Lays a gap out for a person to read.
+import printf
+import unicode
+import ./dimensions { Span }
+import ./gaps { Fit, Gap }
+import ./lengths { Figure, Scale }
+
+// Returns a table with a row for each link and one for the total, and then says whether it fits.
+pub fn report(gap: Gap, scale: Scale) -> Text {
+  var rows: List<List<Text>> = [
+    ["dimension", "followed", "from", "to", "nominal", "smallest", "largest"],
+  ]
+  for link in gap.links {
+    labels: List<Text> = [link.dimension.name, link.direction.name, link.from(), link.to()]
+    rows.push(labels + cells(link.contribution(), scale))
+  }
+
+  total: List<Text> = ["total", "", gap.from, gap.to]
+  rows.push(total + cells(gap.span, scale))
+
+  heading = printf.replace_control_chars("Gap from {gap.from} to {gap.to}, in {scale.unit.plural}")
+  grid = unicode.format_table(rows, [:left, :left, :left, :left, :right, :right, :right])
+  var text = "{heading}\n\n{grid}\n{verdict(gap.fit())}\n"
+  if is_rounded(gap.span, scale) or gap.links.any(link => is_rounded(link.contribution(), scale)) {
+    text.add("Limits are rounded outward. The total and the verdict come from the exact values.\n")
+  }
+
+  text
+}
+
+// A span as it's shown.
+pub data Figures { nominal: Figure, smallest: Figure, largest: Figure }
+
+pub fn figures(span: Span, scale: Scale) -> Figures {
+  // The limits that are shown enclose the real ones, and an overlap is never rounded away.
+  claim result.smallest.places == scale.places and result.largest.places == scale.places
+  claim scale.excess(result.smallest.digits, span.smallest) <= 0
+  claim scale.excess(result.largest.digits, span.largest) >= 0
+  claim (result.smallest.digits < 0) == (span.smallest < 0)
+
+  Figures {
+    nominal: scale.round_to_nearest(span.nominal),
+    smallest: scale.round_down(span.smallest),
+    largest: scale.round_up(span.largest),
+  }
+}
+
+fn cells(span: Span, scale: Scale) -> List<Text> {
+  shown = figures(span, scale)
+  ["{shown.nominal}", "{shown.smallest}", "{shown.largest}"]
+}
+
+fn is_rounded(span: Span, scale: Scale) -> Bool {
+  not (scale.is_exact(span.nominal)
+    and scale.is_exact(span.smallest)
+    and scale.is_exact(span.largest))
+}
+
+table verdict(fit: Fit) -> Str {
+  :always_clear    => "Always clear: there's a gap even in the worst case."
+  :may_touch       => "May touch: the gap can close, but there's no overlap."
+  :may_overlap     => "MAY OVERLAP: the smallest gap is negative."
+  :always_overlaps => "ALWAYS OVERLAPS: even the largest gap is negative."
+}
