@@ -20,6 +20,31 @@ pub type Rejection =
 // dimensions that already joins its ends. `others` names the later ones that also close loops.
 pub data Conflict { dimension: Dimension, rival: List<Link>, others: List<Text> }
 
+pub Rejection is Shown {
+  fn text(self) -> Text {
+    match self {
+      :repeated_feature(feature) => "the feature '{feature}' is declared twice"
+      :repeated_dimension(dimension) => "two dimensions are named '{dimension}'"
+      :undeclared_feature(dimension, feature) =>
+        "the dimension '{dimension}' ends at '{feature}', which isn't a declared feature"
+      :same_ends(dimension) => "the dimension '{dimension}' goes from a feature to itself"
+      :over_dimensioned(conflict) => conflict.describe()
+    }
+  }
+}
+
+fn Conflict.describe(self) -> Text {
+  rival = @rival.map(link => "'{link.dimension.name}'").join(" + ")
+  var text = "over-dimensioned: '{@dimension.to}' is located from '{@dimension.from}' "
+  text.add("both by '{@dimension.name}' and by {rival}")
+  if not @others.is_empty() {
+    others = @others.map(name => "'{name}'").join(", ")
+    text.add("; other dimensions that close a loop: {others}")
+  }
+
+  text
+}
+
 // Checks a drawing, in time that's about in proportion to its size.
 pub fn Drawing.new(features: [Text], dimensions: [Dimension]) -> Drawing {
   claim if succeeds { result.forest.dimensions == dimensions }

@@ -52,3 +52,17 @@ test "names have to be unique and declared" {
   expect drawn("za") fails :undeclared_feature("za", "z")
   expect drawn("aa") fails :same_ends("aa")
 }
+
+fn message_for(names: Str) -> Text? {
+  _ = drawn(names) catch rejection { return "{rejection}" }
+  none
+}
+
+test "a rejection's message names what's wrong" {
+  expect message_for("ab bc ac")
+    == "over-dimensioned: 'c' is located from 'a' both by 'ac' and by 'ab' + 'bc'"
+  expect message_for("ab ba de ed ab2")
+    == "over-dimensioned: 'a' is located from 'b' both by 'ba' and by 'ab'; "
+      + "other dimensions that close a loop: 'ed', 'ab2'"
+  expect message_for("az") == "the dimension 'az' ends at 'z', which isn't a declared feature"
+}

@@ -10,6 +10,16 @@ pub data Gap { from: Text, to: Text, links: List<Link>, span: Span }
 // Why a question has no answer.
 pub type NoGap = unknown_feature(Text) | unconnected(from: Text, to: Text) | too_long
 
+pub NoGap is Shown {
+  fn text(self) -> Text {
+    match self {
+      :unknown_feature(feature) => "the drawing has no feature named '{feature}'"
+      :unconnected(from, to) => "no chain of dimensions connects '{from}' to '{to}'"
+      :too_long => "the gap is beyond 9,000 km, which is the longest length that can be held"
+    }
+  }
+}
+
 pub fn gap(drawing: Drawing, from: Str, to: Str) -> Gap {
   spec dimensions = drawing.forest.dimensions
 

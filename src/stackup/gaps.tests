@@ -37,6 +37,7 @@ test "unconnected and unknown features get no answer" {
   expect gap(pocket(10), "tip", "loose") fails :unconnected("tip", "loose")
   expect gap(pocket(10), "tip", "lid") fails :unknown_feature("lid")
   expect gap(pocket(10), "lid", "lid") fails :unknown_feature("lid")
+  expect "{NoGap.unconnected("a", "b")}" == "no chain of dimensions connects 'a' to 'b'"
 }
 
 test "a gap that's too long to hold is refused" {

@@ -19,6 +19,8 @@ pub table Unit | symbol: Str | plural: Str   | picometres: Int   | usual_places:
 // Twelve places show a picometre in the largest unit.
 pub type Places = Int where 0 <= it <= 12
 
+pub const unit_symbols: Text = Unit.all.map(unit => unit.symbol).join(", ")
+
 pub fn Unit.from_symbol(symbol: Str) -> Unit? {
   Unit.all.first_where(unit => unit.symbol == symbol)
 }

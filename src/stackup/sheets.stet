@@ -24,6 +24,25 @@ pub type Mistake =
   | inexact_number(Text)
   | bad_limits(ToleranceError)
 
+pub BadLine is Shown {
+  fn text(self) -> Text { "line {@number}: {@mistake.describe()}" }
+}
+
+fn Mistake.describe(self) -> Text {
+  match self {
+    :units_not_first => "a drawing begins with its units, as in 'units mm'"
+    :repeated_units => "the units are already set; to mix them, end a dimension with its own unit"
+    :unknown_unit(word) => "'{word}' isn't one of the units {lengths.unit_symbols}"
+    :unknown_statement(word) => "expected 'features' or 'dimension', but found '{word}'"
+    :malformed_dimension => "expected 'dimension NAME FROM -> TO LENGTH TOLERANCE'"
+    :malformed_tolerance => "expected a tolerance after the length, such as '+-0.1' or '+0.3 -0.1'"
+    :not_a_number(word) => "'{word}' isn't a number"
+    :inexact_number(word) => "'{word}' is too fine or too large to be held exactly"
+    :bad_limits(:limits_crossed) => "the limits cross; write the upper one first, as in '+0.3 -0.1'"
+    :bad_limits(:too_long) => "a limit is beyond 9,000 km, the longest length that can be held"
+  }
+}
+
 // Fails with a BadLine, or with the Rejection of a drawing whose lines can all be read.
 pub fn Sheet.read(text: Str) -> Sheet {
   var draft = Draft {}

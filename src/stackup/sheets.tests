@@ -75,3 +75,8 @@ test "a damaged file is read or refused, and never panics" (position: u16, new_b
   if new_byte is some(byte) { bytes[index] = byte } else { bytes.truncate(index) }
   _ = Sheet.read(bytes.utf8_lossy()) catch _ { return }
 }
+
+test "a bad line's message gives its number" {
+  line = BadLine { number: 2, mistake: :unknown_unit("feet") }
+  expect "{line}" == "line 2: 'feet' isn't one of the units um, mm, cm, m, thou, in"
+}
