@@ -9,7 +9,7 @@ pub type ToleranceError = limits_crossed | too_long
 
 // Returns the span of a length that may run `over` more or `under` less than intended. To put both
 // limits on one side of the length, make one of the amounts negative.
-pub fn Span.toleranced(nominal: Length, over: Length, under: Length) -> Span {
+pub fn Span.toleranced(nominal: Length, over: Length, under: Length) -> Span fails ToleranceError {
   claim if succeeds {
     result.nominal == nominal
       and result.smallest == nominal - under

@@ -4,7 +4,7 @@ import ./chains { is_chain }
 import ./dimensions { Dimension, Direction, Link }
 import ./forests { Forest }
 
-pub type Drawing { pub readonly forest: Forest }
+pub type Drawing { internal readonly forest: Forest }
   // No dimension is spare: each locates a feature, so none can close a loop.
   claim every dimension in @forest.dimensions { @forest.uses(dimension) }
 
@@ -46,7 +46,7 @@ fn Conflict.describe(self) -> Text {
 }
 
 // Checks a drawing, in time that's about in proportion to its size.
-pub fn Drawing.new(features: [Text], dimensions: [Dimension]) -> Drawing {
+pub fn Drawing.new(features: [Text], dimensions: [Dimension]) -> Drawing fails Rejection {
   claim if succeeds { result.forest.dimensions == dimensions }
   claim if succeeds {
     every feature: Text { result.forest.has(feature) == features.has(feature) }
@@ -72,6 +72,8 @@ pub fn Drawing.new(features: [Text], dimensions: [Dimension]) -> Drawing {
 
   Drawing { forest }
 }
+
+pub fn Drawing.dimensions(self) -> [Dimension] { @forest.dimensions }
 
 // The conflict's dimension and its rival are separate chains between the same two features.
 pub spec fn competes(dimensions: [Dimension], conflict: Conflict) -> Bool {

@@ -5,7 +5,7 @@
 //     dimension depth  floor -> rim  10.5 +0.2 0
 //     dimension pin    floor -> tip  0.39 ±0.005 in  # bought in
 import ./dimensions { Dimension, Span, ToleranceError }
-import ./drawings { Drawing }
+import ./drawings { Drawing, Rejection }
 import ./lengths { Length, Number, Unit }
 
 // A drawing, and the unit that it's drawn in.
@@ -44,7 +44,7 @@ fn Mistake.describe(self) -> Text {
 }
 
 // Fails with a BadLine, or with the Rejection of a drawing whose lines can all be read.
-pub fn Sheet.read(text: Str) -> Sheet {
+pub fn Sheet.read(text: Str) -> Sheet fails BadLine | Rejection {
   var draft = Draft {}
   for index, line in text.trim_prefix("\u{feff}").lines() {
     draft.add(words_before_comment(line)) catch mistake {

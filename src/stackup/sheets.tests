@@ -3,7 +3,7 @@ import ./lengths { Millimetres }
 const heading = "units mm\nfeatures a b\n"
 
 fn span_of(size: Str) -> Span {
-  Sheet.read("{heading}dimension d a -> b {size}").drawing.forest.dimensions[0].span
+  Sheet.read("{heading}dimension d a -> b {size}").drawing.dimensions()[0].span
 }
 
 fn mistake_in(text: Str) -> (Int, Mistake)? {
@@ -31,7 +31,7 @@ test "comments, blank lines, tabs, CR LF and a byte-order mark are accepted" {
   )
   span = Span { nominal: 25.4, smallest: 25.4, largest: 25.4 }
   expect sheet.unit == :inch
-  expect sheet.drawing.forest.dimensions == [Dimension { name: "d", from: "hole#1", to: "é", span }]
+  expect sheet.drawing.dimensions() == [Dimension { name: "d", from: "hole#1", to: "é", span }]
 }
 
 test "a statement that can't be read is reported with its line" {

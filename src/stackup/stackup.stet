@@ -1,0 +1,52 @@
+// Worst-case tolerance stacks along one axis. This module is the library's whole interface.
+//
+//     sheet = stackup.Sheet.read(text)
+//     gap = stackup.gap(sheet.drawing, "tip", "rim")
+//     if gap.fit().can_overlap { … }
+pub module
+
+import ./dimensions
+import ./drawings
+import ./gaps
+import ./lengths
+import ./reports
+import ./sheets
+
+// Lengths are exact, and in millimetres. `Unit.length` converts from other units.
+pub type Length = lengths.Length
+pub type Millimetres = lengths.Millimetres
+pub type Number = lengths.Number
+pub type Unit = lengths.Unit
+
+// Make a drawing from values with `Drawing.new`, or from text with `Sheet.read`.
+pub type Span = dimensions.Span
+pub type Dimension = dimensions.Dimension
+pub type Drawing = drawings.Drawing
+pub type Sheet = sheets.Sheet
+
+// An answer, and how to show it.
+pub type Gap = gaps.Gap
+pub type Link = dimensions.Link
+pub type Direction = dimensions.Direction
+pub type Fit = gaps.Fit
+pub type Scale = lengths.Scale
+pub type Places = lengths.Places
+pub type Figure = lengths.Figure
+
+// Failures.
+pub type ToleranceError = dimensions.ToleranceError
+pub type Rejection = drawings.Rejection
+pub type Conflict = drawings.Conflict
+pub type BadLine = sheets.BadLine
+pub type Mistake = sheets.Mistake
+pub type NoGap = gaps.NoGap
+
+// Returns the smallest and largest gap from one feature to another, with the chain that sets it.
+pub fn gap(drawing: Drawing, from: Str, to: Str) -> Gap fails NoGap {
+  claim same as gaps.gap
+
+  gaps.gap(drawing, from, to)
+}
+
+// Returns the gap as a table of its links, with limits rounded outward.
+pub fn report(found: Gap, scale: Scale) -> Text { reports.report(found, scale) }
