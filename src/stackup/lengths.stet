@@ -25,6 +25,12 @@ pub fn Unit.from_symbol(symbol: Str) -> Unit? {
   Unit.all.first_where(unit => unit.symbol == symbol)
 }
 
+pub Unit is Shown, FromText {
+  misfit = "must be one of {unit_symbols}"
+  fn text(self) -> Text { @symbol }
+  fn read(symbol: Str) -> Unit? { Unit.from_symbol(symbol) }
+}
+
 // A number as it's written, before its unit is applied.
 pub type Number = Decimal(9)
 
