@@ -32,3 +32,20 @@ if [ -w /dev/full ]; then
   "$PROGRAM" gap gearbox.txt bearing2_face cover_lip > /dev/full 2> err || code=$?
   [ "$code" = 2 ]
 fi
+
+# A very long chain, with its dimensions out of order, and then the same chain closed into a loop.
+awk -v n=100000 'BEGIN {
+  print "units mm"
+  for (i = 0; i <= n; i++) print "features f" i
+  for (k = 0; k < n; k++) {
+    i = k * 7919 % n
+    print "dimension d" i, "f" i, "->", "f" i + 1, "0.1 +0.003 -0.001"
+  }
+}' > long.txt
+expect_exit 0 gap long.txt f0 f100000
+expect_line out '^total .* 10000\.000 +9900\.000 +10300\.000$'
+[ "$(grep -c ' forward ' out)" = 100000 ]
+
+echo 'dimension overall f0 -> f100000 10000 +300 -100' >> long.txt
+expect_exit 3 check long.txt
+expect_line err "both by 'overall' and by 'd0' \+ 'd1' .* 'd99999'$"
