@@ -12,3 +12,13 @@
 4. A drawing that locates a feature by two chains is rejected, even if their lengths agree, and the dimensions that are named really compete.
 5. Features that no chain connects get no answer, and those that one does connect get one.
 6. Rounding never hides a possible overlap.
+
+## Other rules that a user would notice
+- A rejection gives the whole loop for the first dimension that closes one, in the drawing's order. Later dimensions that close loops are only named.
+- A dimension may only end at declared features, so that a misspelled name can't hide a loop. The declaration may come later in the file.
+- Names are compared exactly, case included. No two features share a name, and nor do two dimensions.
+- A dimension from a feature to itself is a mistake in the file, and doesn't count as over-dimensioning.
+- A length may be zero or negative.
+- The gap from a feature to itself is exactly zero, with no links.
+- A gap with a limit or a nominal value beyond 9,000 km gets no answer.
+- Nominal values are shown rounded to the nearest figure. Each row is rounded by itself, so the rows that are shown may not add up to the total in the last place.
