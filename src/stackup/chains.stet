@@ -57,6 +57,8 @@ pub fn total(links: [Link]) -> Span? {
   for at, link in links {
     invariant nominal == nominal_sum(links[..at])
     invariant smallest == smallest_sum(links[..at])
+
+    // The largest gap has every link at its largest, as the smallest has each at its smallest.
     invariant largest == largest_sum(links[..at])
 
     span = link.contribution()

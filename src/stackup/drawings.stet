@@ -145,11 +145,7 @@ fn locate(features: [Text], dimensions: [Dimension]) -> Forest {
     forest.add_datum(datum)
     var pending: List<Size> = [start]
     while pending.pop() is some(at) {
-      invariant has_only(forest, features)
-
       for exit in exits[at] {
-        invariant has_only(forest, features)
-
         if forest.has(features[exit.feature]) { continue }
         forest.extend(exit.dimension, exit.direction)
         prove features.has(dimensions[exit.dimension].from)

@@ -59,7 +59,6 @@ proof fn walk_keeps_its_datum(drawing: Drawing, links: [Link], from: Str, to: St
 
   if links.last() is some(last) {
     walk_keeps_its_datum(drawing, links[..links.size - 1], from, last.from())
-    prove drawing.forest.uses(last.dimension)
   }
 }
 

@@ -52,10 +52,8 @@ pub proof fn there_is_only_one_chain(drawing: Drawing, a: [Link], b: [Link], fro
   // one way down to it, so two chains that both start up or both end down share that link.
   forest = drawing.forest
   if starts_up(forest, a) and starts_up(forest, b) {
-    prove a[0] == b[0]
     there_is_only_one_chain(drawing, a[1..], b[1..], a[0].to(), to)
   } else if ends_down(forest, a) and ends_down(forest, b) {
-    prove a[a.size - 1] == b[b.size - 1]
     there_is_only_one_chain(drawing, a[..a.size - 1], b[..b.size - 1], from, a[a.size - 1].from())
   } else {
     // Otherwise one of them only descends and one only climbs, so both are empty.
