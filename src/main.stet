@@ -33,6 +33,13 @@ fn check(file: cli.File) -> Exit {
 }
 
 fn show_gap(file: cli.File, from: Str, to: Str, display: Display) -> Exit {
+  // The exit code follows the exact smallest gap, so features that can only touch don't overlap.
+  claim if succeeds {
+    any stackup.gap(_, start, end) returned gap {
+      start == from and end == to and result.code == if gap.span.smallest < 0 { 1 } else { 0 }
+    }
+  }
+
   sheet = Sheet.read(io.read_text(file.path()))
   gap = stackup.gap(sheet.drawing, from, to)
   unit = display.unit else sheet.unit

@@ -43,6 +43,38 @@ test "a possible overlap exits with 1, however it's rounded" with scenarios {
   })
 }
 
+test "a picometre decides the exit code, and touching isn't an overlap" with scenarios {
+  (pin, exit_code, verdict) = each(
+    ("10.499999999 ±0", 0, "Always clear: there's a gap even in the worst case."),
+    ("10.5 ±0", 0, "May touch: the gap can close, but there's no overlap."),
+    ("10.500000001 ±0", 1, "MAY OVERLAP: the smallest gap is negative."),
+    ("10.7 ±0", 1, "MAY OVERLAP: the smallest gap is negative."),
+    ("10.700000001 ±0", 1, "ALWAYS OVERLAPS: even the largest gap is negative."),
+  )
+  with_tool(() => {
+    write_file("close", pocket.replace("10 +0.3 -0.1", pin))
+    for options in ["", " --unit m --places 0"] {
+      result = run_command("gap close tip rim{options}")
+      expect result.exit_code == exit_code and result.stdout.contains("\n{verdict}\n")
+    }
+  })
+}
+
+test "the gap from a feature to itself is zero, and exits with 0" with scenarios {
+  with_tool(() => {
+    stdout = """
+      Gap from loose to loose, in millimetres
+
+      dimension  followed  from   to     nominal  smallest  largest
+      total                loose  loose    0.000     0.000    0.000
+
+      May touch: the gap can close, but there's no overlap.
+
+      """
+    expect run_command("gap pocket loose loose") == CommandResult { stdout }
+  })
+}
+
 test "a gap is shown in the drawing's unit" with scenarios {
   with_tool(() => {
     write_file("inches", pocket.replace("mm", "in"))

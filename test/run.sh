@@ -26,6 +26,19 @@ expect_exit 1 gap gearbox.txt cover_lip bearing2_face
 expect_line out '^total .* -0\.600 +-1\.141 +-0\.499$'
 expect_exit 4 gap gearbox.txt shoulder breather
 
+# A gap that can close to exactly zero isn't an overlap, but a picometre less is.
+cat > flush.txt <<END
+units mm
+features floor rim tip proud
+dimension depth floor -> rim   10.3 +0.2 0
+dimension pin   floor -> tip   10.1 +0.2 -0.1
+dimension long  floor -> proud 10.1 +0.200000001 -0.1
+END
+expect_exit 0 gap flush.txt tip rim
+expect_line out '^May touch'
+expect_exit 1 gap flush.txt proud rim
+expect_line out '^MAY OVERLAP'
+
 # An answer that's lost mustn't pass for a verdict.
 if [ -w /dev/full ]; then
   code=0

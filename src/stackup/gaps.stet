@@ -72,6 +72,8 @@ pub table Fit     | can_overlap: Bool {
 // Judges the exact limits, so it doesn't depend on how they're rounded for display.
 pub fn Gap.fit(self) -> Fit {
   claim result.can_overlap == (@span.smallest < 0)
+  claim (result is :always_clear) == (@span.smallest > 0)
+  claim (result is :always_overlaps) == (@span.largest < 0)
 
   if @span.smallest > 0 { return :always_clear }
   if @span.smallest == 0 { return :may_touch }
