@@ -21,4 +21,6 @@
 - A length may be zero or negative.
 - The gap from a feature to itself is exactly zero, with no links.
 - A gap with a limit or a nominal value beyond 9,000 km gets no answer.
+- Unless `--places` is given, figures have 1 decimal place in `um` and `thou`, 3 in `mm`, 4 in `cm` and `in`, and 6 in `m`.
+- A report says that it's rounded exactly when some figure in it is, even if that's only in a link.
 - Nominal values are shown rounded to the nearest figure. Each row is rounded by itself, so the rows that are shown may not add up to the total in the last place.

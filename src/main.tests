@@ -82,6 +82,27 @@ test "a gap is shown in the drawing's unit" with scenarios {
   })
 }
 
+test "each unit has its name and its usual places" with scenarios {
+  (symbol, plural, one, inch) = each(
+    ("um", "micrometres", "1.0", "25400.0"),
+    ("mm", "millimetres", "1.000", "25.400"),
+    ("cm", "centimetres", "1.0000", "2.5400"),
+    ("m", "metres", "1.000000", "0.025400"),
+    ("thou", "thou", "1.0", "1000.0"),
+    ("in", "inches", "1.0000", "1.0000"),
+  )
+  with_tool(() => {
+    // The unit is the drawing's in the one file, and is asked for in the other.
+    write_file("own", "units {symbol}\nfeatures a b\ndimension d a -> b 1 ±0")
+    write_file("inch", "units in\nfeatures a b\ndimension d a -> b 1 ±0")
+    for (command, figure) in [("gap own a b", one), ("gap inch a b --unit {symbol}", inch)] {
+      stdout = run_command(command).stdout
+      expect stdout.starts_with("Gap from a to b, in {plural}\n")
+      expect stdout.lines()[4].words().list().join(" ") == "total a b {figure} {figure} {figure}"
+    }
+  })
+}
+
 test "an over-dimensioned drawing is rejected, whatever is asked" with scenarios {
   with_tool(() => {
     expect run_command("check pocket")

@@ -52,6 +52,30 @@ test "no scale changes the verdict or the sign of the smallest gap" {
   expect lines[7].starts_with(words)
 }
 
+// Says whether the report on two dimensions in a row, in whole units, admits to rounding.
+fn admits_rounding(first: Str, second: Str, unit: Unit) -> Bool {
+  sheet = Sheet.read("""
+    units mm
+    features a b c
+    dimension first  a -> b {first}
+    dimension second b -> c {second}
+    """)
+  report(gaps.gap(sheet.drawing, "a", "c"), Scale { unit, places: 0 }).contains("rounded outward")
+}
+
+test "a report says that it's rounded, even if only one column of the links is" {
+  // In each pair the halves cancel, so the total is exact.
+  expect admits_rounding("1.5 +0.5 -0.5", "2.5 +0.5 -0.5", :millimetre)
+  expect admits_rounding("1 +1 -0.5", "2 +1 -0.5", :millimetre)
+  expect admits_rounding("1 +0.5 -1", "2 +0.5 -1", :millimetre)
+  expect not admits_rounding("1 +1 -1", "2 +1 -1", :millimetre)
+}
+
+test "whether a report is rounded depends on the unit that it's shown in" {
+  expect not admits_rounding("25.4 ±0", "50.8 ±25.4", :inch)
+  expect admits_rounding("1 ±0", "24.4 ±0", :inch)
+}
+
 test "a name can't send escapes to the terminal" {
   sheet = Sheet.read("units mm\nfeatures a \u{1b}[8m\ndimension \u{1b}[2J a -> \u{1b}[8m 1 ±0")
   gap = gaps.gap(sheet.drawing, "a", "\u{1b}[8m")
