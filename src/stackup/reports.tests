@@ -1,4 +1,4 @@
-import ./lengths { Places, Unit }
+import ./lengths { Length, Places, Unit }
 import ./sheets { Sheet }
 
 fn pocket_report(pin: Str, unit: Unit, places: Places) -> Text {
@@ -80,4 +80,145 @@ test "a name can't send escapes to the terminal" {
   sheet = Sheet.read("units mm\nfeatures a \u{1b}[8m\ndimension \u{1b}[2J a -> \u{1b}[8m 1 ±0")
   gap = gaps.gap(sheet.drawing, "a", "\u{1b}[8m")
   expect not report(gap, Scale { unit: :millimetre, places: 3 }).contains("\u{1b}")
+}
+
+// The rest of this file reads reports back as a designer would, with arithmetic and a table of
+// units of its own.
+table picometres_in(unit: Unit) -> Int {
+  :micrometre => 1_000_000
+  :millimetre => 1_000_000_000
+  :centimetre => 10_000_000_000
+  :metre      => 1_000_000_000_000
+  :thou       => 25_400_000
+  :inch       => 25_400_000_000
+}
+
+// Returns how far a printed figure is above a length. It's scaled so that a difference of one in
+// the figure's last place comes to `picometres_in(scale.unit)`.
+fn printed_excess(figure: Str, picometres: Int, scale: Scale) -> i128 {
+  (whole, fraction) = figure.trim_prefix("-").cut('.')
+  expect whole == "0" or (whole.size > 0 and not whole.starts_with("0"))
+  expect if scale.places == 0 { fraction is none } else { fraction?.size == scale.places }
+
+  var digits: i128 = 0
+  for byte in "{whole}{fraction else ""}".bytes {
+    digits = digits * 10 + (byte.to_digit(10) else panic("'{figure}' isn't a number"))
+  }
+
+  if figure.starts_with("-") {
+    expect digits != 0
+    digits = -digits
+  }
+
+  digits * picometres_in(scale.unit) - i128(picometres) * 10.pow(scale.places)
+}
+
+// Exact values, in picometres.
+data Row { labels: Text, nominal: Int, smallest: Int, largest: Int }
+
+// Checks a line of the table, and returns true if any of its figures is rounded.
+fn read_back(line: Str, row: Row, scale: Scale) -> Bool {
+  words = line.words().list()
+  figures_at = words.size - 3
+  expect words[..figures_at].join(" ") == row.labels
+
+  step = i128(picometres_in(scale.unit))
+  nominal = printed_excess(words[figures_at], row.nominal, scale)
+  smallest = printed_excess(words[figures_at + 1], row.smallest, scale)
+  largest = printed_excess(words[figures_at + 2], row.largest, scale)
+  expect -step <= 2 * nominal <= step
+  expect -step < smallest <= 0
+  expect 0 <= largest < step
+  expect words[figures_at + 1].starts_with("-") == (row.smallest < 0)
+  nominal != 0 or smallest != 0 or largest != 0
+}
+
+test "any length reads back from its figures, in every unit and at every place" (length: Length) {
+  span = Span { nominal: length, smallest: length, largest: length }
+  row = Row { labels: "", nominal: length.units, smallest: length.units, largest: length.units }
+  for unit in Unit.all {
+    for places in 0..=12 {
+      scale = Scale { unit, places }
+      was_rounded = read_back(cells(span, scale).join(" "), row, scale)
+      expect was_rounded == is_rounded(span, scale)
+    }
+  }
+}
+
+// A dimension as it's drawn, in thousandths of its unit. Its upper deviation is `lower + width`.
+data Drawn { length: i16, lower: i8, width: u8, unit: Unit?, is_backward: Bool }
+type Chain = List<Drawn> where it.size <= 5
+
+fn thousandths(count: Int) -> Text {
+  "{if count < 0 { "-" } else { "+" }}{count.abs() / 1000}.{(count.abs() % 1000).zero_pad(3)}"
+}
+
+// Returns a file whose dimensions lead from f0 to f1 and so on, and the rows that they should give.
+fn draw(chain: Chain, sheet_unit: Unit) -> (Text, List<Row>) {
+  var text = "units {sheet_unit}\nfeatures f0\n", rows = List<Row>()
+  for index, drawn in chain {
+    (near, far) = ("f{index}", "f{index + 1}")
+    upper = Int(drawn.lower) + drawn.width
+    ends = if drawn.is_backward { "{far} -> {near}" } else { "{near} -> {far}" }
+    size = "{thousandths(drawn.length)} {thousandths(upper)} {thousandths(drawn.lower)}"
+    own_unit = if drawn.unit is some(unit) { unit.symbol } else { "" }
+    text.add("features {far}\ndimension d{index} {ends} {size} {own_unit}\n")
+
+    step = picometres_in(drawn.unit else sheet_unit) / 1000
+    nominal = drawn.length * step
+    (least, most) = (nominal + drawn.lower * step, nominal + upper * step)
+    rows.push(
+      if drawn.is_backward {
+        labels = "d{index} backward {near} {far}"
+        Row { labels, nominal: -nominal, smallest: -most, largest: -least }
+      } else {
+        Row { labels: "d{index} forward {near} {far}", nominal, smallest: least, largest: most }
+      }
+    )
+  }
+
+  (text, rows)
+}
+
+fn verdict_on(total: Row) -> Str {
+  if total.largest < 0 { return "ALWAYS OVERLAPS:" }
+  if total.smallest < 0 { return "MAY OVERLAP:" }
+  if total.smallest == 0 { "May touch:" } else { "Always clear:" }
+}
+
+test "a drawing's whole report reads back against its exact limits" (
+  chain: Chain,
+  sheet_unit: Unit,
+  places: Places,
+) {
+  (text, links) = draw(chain, sheet_unit)
+  end = "f{chain.size}"
+  total = Row {
+    labels: "total f0 {end}",
+    nominal: links.sum(link => link.nominal),
+    smallest: links.sum(link => link.smallest),
+    largest: links.sum(link => link.largest),
+  }
+
+  gap = gaps.gap(Sheet.read(text).drawing, "f0", end)
+  for unit in Unit.all {
+    scale = Scale { unit, places }
+    shown = report(gap, scale)
+    [heading, table_text, footer] = shown.split_text("\n\n").list() else panic("it has 3 parts")
+    expect heading == "Gap from f0 to {end}, in {unit.plural}"
+
+    lines = table_text.lines()
+    expect lines.size == links.size + 2
+    expect lines[0].words().list().join(" ")
+      == "dimension followed from to nominal smallest largest"
+    var was_rounded = false
+    for index, row in links + [total] {
+      if read_back(lines[index + 1], row, scale) { was_rounded = true }
+    }
+
+    notes = footer.lines()
+    expect notes[0].starts_with(verdict_on(total))
+    expect notes.size == if was_rounded { 2 } else { 1 }
+    expect notes[1..].all(note => note.starts_with("Limits are rounded outward."))
+  }
 }
