@@ -70,7 +70,7 @@ const powers_of_ten: [Int; 13] = [
 // Returns the largest figure that isn't above the length. Use it for a lower limit.
 pub fn Scale.round_down(self, length: Length) -> Figure {
   claim result.places == @places
-  claim @excess(result.digits, length) <= 0 < @excess(result.digits + 1, length)
+  claim @is_rounded_down(result.digits, length)
 
   // However slight an overlap is, it still shows as one.
   claim (result.digits < 0) == (length < 0)
@@ -81,12 +81,17 @@ pub fn Scale.round_down(self, length: Length) -> Figure {
 // Returns the smallest figure that isn't below the length. Use it for an upper limit.
 pub fn Scale.round_up(self, length: Length) -> Figure {
   claim result.places == @places
-  claim @excess(result.digits - 1, length) < 0 <= @excess(result.digits, length)
+  claim @is_rounded_up(result.digits, length)
 
   @round(length, :ceiling)
 }
 
-pub fn Scale.round_to_nearest(self, length: Length) -> Figure { @round(length, :half_even) }
+pub fn Scale.round_to_nearest(self, length: Length) -> Figure {
+  claim result.places == @places
+  claim @is_nearest(result.digits, length)
+
+  @round(length, :half_even)
+}
 
 pub fn Scale.is_exact(self, length: Length) -> Bool { @round_down(length) == @round_up(length) }
 
@@ -101,11 +106,61 @@ pub spec fn Scale.excess(self, digits: Int, length: Length) -> Int {
   digits * @unit.picometres - length.units * 10.power(@places)
 }
 
+pub spec fn Scale.is_rounded_down(self, digits: Int, length: Length) -> Bool {
+  @excess(digits, length) <= 0 < @excess(digits + 1, length)
+}
+
+pub spec fn Scale.is_rounded_up(self, digits: Int, length: Length) -> Bool {
+  @excess(digits - 1, length) < 0 <= @excess(digits, length)
+}
+
+pub spec fn Scale.is_nearest(self, digits: Int, length: Length) -> Bool {
+  -@unit.picometres <= 2 * @excess(digits, length) <= @unit.picometres
+}
+
 pub Figure is Shown {
   fn text(self) -> Text {
+    claim is_numeral(result.bytes, @places) and digits_of(result.bytes, @places) == @digits
+    claim result.starts_with("-") == (@digits < 0)
+
     sign = if @digits < 0 { "-" } else { "" }
     padded = @digits.abs().text().pad_start(@places + 1, '0')
     point = padded.size - @places
-    if @places == 0 { "{sign}{padded}" } else { "{sign}{padded[..point]}.{padded[point..]}" }
+    prove value_of_digits(padded.bytes, 10) == @digits.abs() by {
+      zeros_add_nothing(padded.size - decimal(@digits.abs()).size, decimal(@digits.abs()))
+      decimal_back(@digits.abs())
+    }
+
+    if @places == 0 { return "{sign}{padded}" }
+    text = "{sign}{padded[..point]}.{padded[point..]}"
+    prove without_point(unsigned(text.bytes), @places) == padded.bytes
+    text
   }
+}
+
+// The text is a decimal number with just that many places, and perhaps a minus sign.
+pub spec fn is_numeral(text: [u8], places: Int) -> Bool {
+  number = unsigned(text)
+  point = number.size - places - 1
+  (if places == 0 { number.size > 0 } else { 0 < point < number.size and number[point] == '.' })
+    and every byte in without_point(number, places) { '0' <= byte <= '9' }
+}
+
+// What a reader takes a numeral to say, counted in its last place. For "-1.25" that's -125.
+pub spec fn digits_of(text: [u8], places: Int) -> Int {
+  size = value_of_digits(without_point(unsigned(text), places), 10)
+  if text.first() == '-' { -size } else { size }
+}
+
+pub spec fn unsigned(text: [u8]) -> [u8] {
+  if text.first() == '-' { text[1..] } else { text }
+}
+
+pub spec fn without_point(number: [u8], places: Int) -> [u8] {
+  point = number.size - places - 1
+  if places > 0 and point >= 0 { number[..point] + number[point + 1..] } else { number }
+}
+
+proof fn zeros_add_nothing(count: Int, digits: [u8]) {
+  claim value_of_digits(repeated_byte('0', count) + digits, 10) == value_of_digits(digits, 10)
 }

@@ -3,7 +3,7 @@ import printf
 import unicode
 import ./dimensions { Span }
 import ./gaps { Fit, Gap }
-import ./lengths { Figure, Scale }
+import ./lengths { Figure, Scale, digits_of, is_numeral }
 
 // Returns a table with a row for each link and one for the total, and then says whether it fits.
 pub fn report(gap: Gap, scale: Scale) -> Text {
@@ -45,7 +45,18 @@ pub fn figures(span: Span, scale: Scale) -> Figures {
   }
 }
 
+// Returns a row's nominal, smallest and largest values, as they're printed.
 fn cells(span: Span, scale: Scale) -> List<Text> {
+  spec places = scale.places
+
+  claim result.size == 3 and every cell in result { is_numeral(cell.bytes, places) }
+
+  // Read back as numbers, the limits enclose the real ones, and an overlap keeps its minus sign.
+  claim scale.is_rounded_down(digits_of(result[1].bytes, places), span.smallest)
+  claim scale.is_rounded_up(digits_of(result[2].bytes, places), span.largest)
+  claim result[1].starts_with("-") == (span.smallest < 0)
+  claim scale.is_nearest(digits_of(result[0].bytes, places), span.nominal)
+
   shown = figures(span, scale)
   ["{shown.nominal}", "{shown.smallest}", "{shown.largest}"]
 }
