@@ -40,6 +40,7 @@ The gap is how much further along the axis the second feature lies than the firs
     dimension pin    floor -> tip  0.39  ±0.005 in
 
 - `units` comes first, with one of `um`, `mm`, `cm`, `m`, `thou` and `in`.
+- Lines end with LF or CR LF. Any other line break inside a line, such as a lone CR, is refused, since it could hide a dimension in a comment.
 - `features` declares names, on as many lines as you like. A name is any one word, and a word that begins with `#` begins a comment.
 - `dimension NAME FROM -> TO LENGTH TOLERANCE [UNIT]` says that TO lies LENGTH further along the axis than FROM. A unit at the end covers all of that line's numbers.
 - Every dimension needs a tolerance. Write `±0.1`, `+-0.1` or `+/-0.1`, or else the upper and then the lower deviation, as in `+0.3 -0.1`, `0 -0.12` or `-0.007 -0.020`. Only zero may go without its sign.

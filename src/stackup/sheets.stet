@@ -14,6 +14,7 @@ pub data Sheet { drawing: Drawing, unit: Unit }
 pub data BadLine { number: Int, mistake: Mistake }
 
 pub type Mistake =
+  | stray_line_break
   | units_not_first
   | repeated_units
   | unknown_unit(Text)
@@ -30,6 +31,7 @@ pub BadLine is Shown {
 
 fn Mistake.describe(self) -> Text {
   match self {
+    :stray_line_break => "there's a line break inside this line; end each line with LF or CR LF"
     :units_not_first => "a drawing begins with its units, as in 'units mm'"
     :repeated_units => "the units are already set; to mix them, end a dimension with its own unit"
     :unknown_unit(word) => "'{word}' isn't one of the units {lengths.unit_symbols}"
@@ -47,6 +49,10 @@ fn Mistake.describe(self) -> Text {
 pub fn Sheet.read(text: Str) -> Sheet fails BadLine | Rejection {
   var draft = Draft {}
   for index, line in text.trim_prefix("\u{feff}").lines() {
+    if has_stray_break(line) {
+      fail BadLine { number: index + 1, mistake: :stray_line_break }
+    }
+
     draft.add(words_before_comment(line)) catch mistake {
       fail BadLine { number: index + 1, mistake }
     }
@@ -54,6 +60,15 @@ pub fn Sheet.read(text: Str) -> Sheet fails BadLine | Rejection {
 
   unit = draft.unit else fail BadLine { number: 1, mistake: :units_not_first }
   Sheet { drawing: Drawing.new(draft.features, draft.dimensions), unit }
+}
+
+// Some editors start a new line at each of these, so what looks like a dimension on a line of its
+// own could really be the end of a comment.
+const stray_breaks: List<Text> = ["\r", "\u{b}", "\u{c}", "\u{85}", "\u{2028}", "\u{2029}"]
+
+fn has_stray_break(line: Str) -> Bool {
+  inside = line.trim()
+  stray_breaks.any(stray => inside.contains(stray))
 }
 
 // Only a # that begins a word begins a comment, so a name such as hole#2 is kept whole.

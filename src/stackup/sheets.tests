@@ -76,6 +76,97 @@ test "a damaged file is read or refused, and never panics" (position: u16, new_b
   _ = Sheet.read(bytes.utf8_lossy()) catch _ { return }
 }
 
+const commented = """
+  units mm # metric
+  features a b
+  dimension d a -> b 1 +.3 -.1 in # first
+  dimension e c -> b 9e3 ±0
+  # second
+  dimension f c -> g -2 +-1
+  features c g
+  dimension h i -> a 0 0 0
+  features i
+  """
+
+// An editor may start a new line at any of these.
+const line_breaks: List<Text> = ["\n", "\r", "\u{b}", "\u{c}", "\u{85}", "\u{2028}", "\u{2029}"]
+
+const scraps: List<Text> =
+  line_breaks + ["", " ", "\t", "\r\n", "#", " #", "x", "1", "-", "\u{0}", "\u{1a}", "\u{feff}"]
+
+// Returns the name and ends on each line that a person would see begin with "dimension".
+fn dimension_lines(text: Str) -> List<Text> {
+  var plain = text.trim_prefix("\u{feff}").replace("\t", " ")
+  for line_break in line_breaks { plain = plain.replace(line_break, "\n") }
+
+  var found = List<Text>()
+  for line in plain.split('\n') {
+    words = line.split(' ').filter(word => not word.is_empty())
+    if words.first() == "dimension" { found.push(words.first_items(5).join(" ")) }
+  }
+
+  found
+}
+
+// Returns false if the file is refused.
+fn expect_no_line_lost(text: Str) -> Bool {
+  sheet = Sheet.read(text) catch _ { return false }
+  read = sheet.drawing.dimensions().map(it => "dimension {it.name} {it.from} -> {it.to}")
+  expect read == dimension_lines(text)
+  true
+}
+
+// Puts `scrap` in place of `cut` bytes.
+fn damaged(text: Str, at: Size, cut: Size, scrap: Str) -> Text {
+  concat([text.bytes[..at], scrap, text.bytes[min(at + cut, text.size)..]]).utf8_lossy()
+}
+
+test "wherever a file is damaged, it's refused or every dimension line reaches the drawing" {
+  expect expect_no_line_lost(commented)
+  for at in 0..=commented.size {
+    for cut in [0, 1, commented.size] {
+      for scrap in scraps { _ = expect_no_line_lost(damaged(commented, at, cut, scrap)) }
+    }
+  }
+}
+
+type Line = blank | comment | features | dimension | indented | dimension_and_comment
+
+test "a line that closes a loop is never lost, whatever comes before it" (
+  lines: List<Line>,
+  has_cr_lf: Bool,
+) {
+  var text = "units mm\nfeatures a b\ndimension first a -> b 1 ±0"
+  for index, line in lines {
+    dimension = "features f{index}\ndimension d{index} a -> f{index} 1 ±0"
+    text.add(if has_cr_lf { "\r\n" } else { "\n" })
+    text.add(match line {
+      :blank => ""
+      :comment => "# dimension old a -> b 1 ±0"
+      :features => "features f{index}"
+      :dimension => dimension
+      :indented => dimension.replace("\n", "\n \t")
+      :dimension_and_comment => "{dimension} # checked"
+    })
+  }
+
+  expect expect_no_line_lost(text)
+  loop_line = "dimension again b -> a -1 ±0"
+  expect Sheet.read("{text}\n{loop_line}") fails :over_dimensioned(conflict)
+    and conflict.dimension.name == "again"
+  for line_break in line_breaks { expect Sheet.read("{text}{line_break}{loop_line}") fails _ }
+}
+
+test "a comment can't swallow a dimension that follows a stray line break" {
+  line_break = each(line_breaks[1..])
+  text = "{heading}dimension d a -> b 1 ±0 # first{line_break}dimension e a -> b 1 ±0"
+  expect mistake_in(text) == (3, :stray_line_break)
+}
+
+test "a page break or an extra CR at the edge of a line is only white space" {
+  expect expect_no_line_lost("{heading}\u{c}\n\u{c}dimension d a -> b 1 ±0 # x\r\r\n")
+}
+
 test "a bad line's message gives its number" {
   line = BadLine { number: 2, mistake: :unknown_unit("feet") }
   expect "{line}" == "line 2: 'feet' isn't one of the units um, mm, cm, m, thou, in"
