@@ -47,8 +47,16 @@ fn Mistake.describe(self) -> Text {
 
 // Fails with a BadLine, or with the Rejection of a drawing whose lines can all be read.
 pub fn Sheet.read(text: Str) -> Sheet fails BadLine | Rejection {
+  // No dimension is lost or made up on the way, so none can hide a loop.
+  claim if succeeds {
+    are_drawn_on(lines_of(text), result.drawing.forest.dimensions)
+  }
+
+  lines = lines_of(text)
   var draft = Draft {}
-  for index, line in text.trim_prefix("\u{feff}").lines() {
+  for index, line in lines {
+    invariant are_drawn_on(lines[..index], draft.dimensions)
+
     if has_stray_break(line) {
       fail BadLine { number: index + 1, mistake: :stray_line_break }
     }
@@ -60,6 +68,23 @@ pub fn Sheet.read(text: Str) -> Sheet fails BadLine | Rejection {
 
   unit = draft.unit else fail BadLine { number: 1, mistake: :units_not_first }
   Sheet { drawing: Drawing.new(draft.features, draft.dimensions), unit }
+}
+
+fn lines_of(text: Str) -> List<Str> { text.trim_prefix("\u{feff}").lines() }
+
+// There's a dimension for each line whose first word is "dimension", in the same order.
+pub spec fn are_drawn_on(lines: [Str], dimensions: [Dimension]) -> Bool {
+  stated = lines.filter(line => line.word_list().first() == "dimension")
+  stated.size == dimensions.size
+    and every at, dimension in dimensions { is_drawn_on(stated[at], dimension) }
+}
+
+pub spec fn is_drawn_on(line: Str, dimension: Dimension) -> Bool {
+  words = line.word_list()
+  words.size >= 5
+    and words[1] == dimension.name
+    and words[2] == dimension.from
+    and words[4] == dimension.to
 }
 
 // Some editors start a new line at each of these, so what looks like a dimension on a line of its
