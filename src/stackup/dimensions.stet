@@ -16,6 +16,12 @@ pub fn Span.toleranced(nominal: Length, over: Length, under: Length) -> Span fai
       and result.largest == nominal + over
   }
 
+  // Only limits that cross or can't be held are refused.
+  claim succeeds
+    == (over.units + under.units >= 0
+      and lengths.fits(nominal.units - under.units)
+      and lengths.fits(nominal.units + over.units))
+
   if over < -under { fail ToleranceError.limits_crossed }
   smallest = sum(nominal, -under) else fail ToleranceError.too_long
   largest = sum(nominal, over) else fail ToleranceError.too_long

@@ -39,6 +39,11 @@ pub fn Unit.length(self, number: Number) -> Length? {
   // A length is never rounded on its way in.
   claim if result is some(length) { length.units * 1_000_000_000 == number.units * @picometres }
 
+  // Nor is one refused if it can be held.
+  claim if result is none {
+    every length: Length { length.units * 1_000_000_000 != number.units * @picometres }
+  }
+
   scaled = i128(number.units) * @picometres
   if scaled % 1_000_000_000 != 0 { return none }
   from_picometres(scaled / 1_000_000_000)
