@@ -45,6 +45,51 @@ test "later dimensions that close loops are named too" {
   expect conflict_in("ab bc ac de ed ca") == "ac against ab bc; ed ca"
 }
 
+type Feature = Int where 0 <= it < 6
+type Ends = (Feature, Feature)
+type Sketch = List<Ends> where it.size <= 12
+
+// The model paints each feature, and gives two groups one colour when a dimension joins them.
+// Returns the positions of the dimensions whose ends had one colour already.
+fn loop_closers(sketch: [Ends]) -> List<Int> {
+  var colours = [0, 1, 2, 3, 4, 5], closers = List<Int>()
+  for index, (from, to) in sketch {
+    (kept, lost) = (colours[from], colours[to])
+    if kept == lost { closers.push(index) }
+    for edit colour in colours {
+      if colour == lost { colour = kept }
+    }
+  }
+
+  closers
+}
+
+fn expect_model_verdict(sketch: [Ends]) {
+  names = sketch.map(((from, to)) => "{"abcdef"[from..=from]}{"abcdef"[to..=to]}")
+  numbered = List.filled_by(names.size, index => "{names[index]}{index}")
+  closers = loop_closers(sketch)
+  first = closers.first() else {
+    expect drawn(numbered.join(" ")) succeeds
+    return
+  }
+
+  expect drawn(numbered.join(" ")) fails :over_dimensioned(conflict)
+    and conflict.dimension.name == numbered[first]
+    and conflict.others == closers[1..].map(index => numbered[index])
+    and conflict.rival.all(link => numbered[..first].has(link.dimension.name))
+}
+
+test "a rejection names just the dimensions that close loops, in order" (sketch: Sketch) {
+  expect_model_verdict(sketch.filter(((from, to)) => from != to))
+}
+
+test "five dimensions among four features are judged as the model does, in every order" {
+  pairs: List<Ends> = [(0, 1), (2, 0), (0, 3), (2, 1), (1, 3), (3, 2)]
+  for code in 0..pairs.size.pow(5) {
+    expect_model_verdict(List.filled_by(5, at => pairs[code / pairs.size.pow(at) % pairs.size]))
+  }
+}
+
 test "names have to be unique and declared" {
   expect Drawing.new(["a", "b", "a"], []) fails :repeated_feature("a")
   expect drawn("ab cd ab") fails :repeated_dimension("ab")
@@ -64,5 +109,7 @@ test "a rejection's message names what's wrong" {
   expect message_for("ab ba de ed ab2")
     == "over-dimensioned: 'a' is located from 'b' both by 'ba' and by 'ab'; "
       + "other dimensions that close a loop: 'ed', 'ab2'"
+  expect message_for("ab ab") == "two dimensions are named 'ab'"
+  expect message_for("aa") == "the dimension 'aa' goes from a feature to itself"
   expect message_for("az") == "the dimension 'az' ends at 'z', which isn't a declared feature"
 }
