@@ -50,11 +50,23 @@ pub fn Forest.extend(edit self, index: Size, direction: Direction) {
         or feature == @dimensions[index].to)
   }
 
+  claim @extends(old self)
+  claim @share_a_datum(@dimensions[index].from, @dimensions[index].to)
+
   link = Link { dimension: @dimensions[index], direction }
   parent = @locations.get(link.from()) else panic("a link starts at a located feature")
   if @has(link.to()) { panic("a feature is only located once") }
   location = Location { datum: parent.datum, depth: parent.depth + 1, via: link }
   @locations[link.to()] = location
+}
+
+pub spec fn Forest.datum_of(self, feature: Str) -> Text? { @locations.get(feature)?.datum }
+
+// Every feature that the earlier forest located still has the same datum.
+pub spec fn Forest.extends(self, earlier: Forest) -> Bool {
+  every feature: Text {
+    if earlier.has(feature) { @datum_of(feature) == earlier.datum_of(feature) }
+  }
 }
 
 pub spec fn Forest.share_a_datum(self, a: Str, b: Str) -> Bool {
