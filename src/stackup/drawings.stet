@@ -47,6 +47,8 @@ fn Conflict.describe(self) -> Text {
 
 // Checks a drawing, in time that's about in proportion to its size.
 pub fn Drawing.new(features: [Text], dimensions: [Dimension]) -> Drawing fails Rejection {
+  claim never panics
+  claim terminates
   claim if succeeds { result.forest.dimensions == dimensions }
   claim if succeeds {
     every feature: Text { result.forest.has(feature) == features.has(feature) }
@@ -65,6 +67,7 @@ pub fn Drawing.new(features: [Text], dimensions: [Dimension]) -> Drawing fails R
   forest = searches.locate(features, dimensions)
   spare = dimensions.filter(dimension => not forest.uses(dimension))
   if spare.first() is some(dimension) {
+    prove dimensions.has(dimension) and forest.share_a_datum(dimension.from, dimension.to)
     rival = forest.chain(dimension.from, dimension.to) else panic("a spare dimension closes a loop")
     others = spare[1..].map(other => other.name)
     fail Rejection.over_dimensioned(Conflict { dimension, rival, others })
@@ -103,11 +106,13 @@ pub spec fn are_valid(dimensions: [Dimension], features: [Text]) -> Bool {
 fn check_names(features: [Text], dimensions: [Dimension]) {
   claim succeeds == is_well_formed(features, dimensions)
   claim never fails :over_dimensioned(_)
+  claim if succeeds { features.size < 1 << 32 }  // A Set has no room for more.
 
   var declared = Set<Text>()
   for at, feature in features {
     invariant every name: Text { declared.has(name) == features[..at].has(name) }
     invariant are_distinct(features[..at])
+    invariant declared.size == at
 
     if declared.has(feature) { fail Rejection.repeated_feature(feature) }
     declared.add(feature)

@@ -14,6 +14,8 @@ pub type Forest {
     is_anchored(@dimensions, @locations, feature, location)
   }
 
+  claim every _, location in @locations { location.depth < @locations.size }
+
 // The feature is a datum, or is one link further from its datum than another feature is.
 pub spec fn is_anchored(
   dimensions: [Dimension],

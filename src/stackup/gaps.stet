@@ -23,6 +23,8 @@ pub NoGap is Shown {
 pub fn gap(drawing: Drawing, from: Str, to: Str) -> Gap {
   spec dimensions = drawing.forest.dimensions
 
+  claim never panics
+  claim terminates
   claim if succeeds {
     result.from == from
       and result.to == to

@@ -7,6 +7,9 @@ import ./lengths { Figure, Scale, digits_of, is_numeral }
 
 // Returns a table with a row for each link and one for the total, and then says whether it fits.
 pub fn report(gap: Gap, scale: Scale) -> Text {
+  claim never panics
+  claim terminates
+
   var rows: List<List<Text>> = [
     ["dimension", "followed", "from", "to", "nominal", "smallest", "largest"],
   ]

@@ -6,7 +6,9 @@ import ./forests { Forest }
 
 // Locates every feature, from the first one of its group.
 pub fn locate(features: [Text], dimensions: [Dimension]) -> Forest {
-  proved require is_well_formed(features, dimensions)
+  proved require is_well_formed(features, dimensions) and features.size < 1 << 32
+  claim never panics
+  claim terminates
   claim result.dimensions == dimensions
   claim every feature: Text { result.has(feature) == features.has(feature) }
 
@@ -36,6 +38,8 @@ fn locate_group(edit forest: Forest, features: [Text], exits: [List<Exit>], star
   proved require are_exits(exits, features, forest.dimensions) and are_two_way(exits)
   proved require are_distinct(features) and has_only(forest, features)
   proved require is_explored_except([start], forest, features, exits)
+  claim never panics
+  claim terminates
   claim forest.dimensions == (old forest).dimensions
   claim has_only(forest, features) and forest.extends(old forest)
   claim is_explored_except([], forest, features, exits)
@@ -52,7 +56,12 @@ fn locate_group(edit forest: Forest, features: [Text], exits: [List<Exit>], star
 
     invariant is_explored_except(pending, forest, features, exits)
 
+    // A feature only becomes pending as it's located, which happens once.
+    decreases unlocated(forest, features) + pending.size
+
+    spec left = unlocated(forest, features) + pending.size
     for taken, exit in exits[at] {
+      invariant unlocated(forest, features) + pending.size <= left
       invariant forest.dimensions == before.dimensions
       invariant has_only(forest, features) and forest.extends(before)
       invariant forest.datum_of(features[at]) == datum
@@ -75,6 +84,7 @@ fn locate_group(edit forest: Forest, features: [Text], exits: [List<Exit>], star
       spec (earlier, waiting) = (forest, pending + [at])
       forest.extend(exit.dimension, exit.direction)
       prove forest.datum_of(features[exit.feature]) == datum
+      proof fewer_are_unlocated(earlier, forest, features, exit.feature)
       pending.push(exit.feature)
       prove every from in 0..features.size {
         if forest.has(features[from]) and not (pending + [at]).has(from) {
@@ -83,6 +93,16 @@ fn locate_group(edit forest: Forest, features: [Text], exits: [List<Exit>], star
       }
     }
   }
+}
+
+spec fn unlocated(forest: Forest, features: [Text]) -> Int {
+  features.count(feature => not forest.has(feature))
+}
+
+proof fn fewer_are_unlocated(earlier: Forest, later: Forest, features: [Text], at: Int) {
+  require later.extends(earlier), 0 <= at < features.size
+  require later.has(features[at]), not earlier.has(features[at])
+  claim unlocated(later, features) < unlocated(earlier, features)
 }
 
 spec fn has_only(forest: Forest, features: [Text]) -> Bool {
@@ -145,7 +165,8 @@ spec fn are_exits(exits: [List<Exit>], features: [Text], dimensions: [Dimension]
 // Returns each feature's exits. A dimension is left out if earlier ones already join its ends, so
 // that a rejection blames the dimension that was drawn last.
 fn exits_without_loops(features: [Text], dimensions: [Dimension]) -> List<List<Exit>> {
-  proved require is_well_formed(features, dimensions)
+  proved require is_well_formed(features, dimensions) and features.size < 1 << 32
+  claim never panics
   claim are_exits(result, features, dimensions) and are_two_way(result)
 
   // Leaving those out disconnects nothing.

@@ -47,6 +47,9 @@ fn Mistake.describe(self) -> Text {
 
 // Fails with a BadLine, or with the Rejection of a drawing whose lines can all be read.
 pub fn Sheet.read(text: Str) -> Sheet fails BadLine | Rejection {
+  claim never panics
+  claim terminates
+
   // No dimension is lost or made up on the way, so none can hide a loop.
   claim if succeeds {
     are_drawn_on(lines_of(text), result.drawing.forest.dimensions)
