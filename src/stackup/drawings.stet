@@ -63,6 +63,13 @@ pub fn Drawing.new(features: [Text], dimensions: [Dimension]) -> Drawing fails R
 
   claim if fails :over_dimensioned(conflict) { competes(dimensions, conflict) }
 
+  // laws.stet shows from this that each dimension that's named is on a loop, and no loop is missed.
+  claim if fails :over_dimensioned(conflict) {
+    any forest: Forest {
+      forest.dimensions == dimensions and names_the_spares(conflict, forest)
+    }
+  }
+
   check_names(features, dimensions)
   forest = searches.locate(features, dimensions)
   spare = dimensions.filter(dimension => not forest.uses(dimension))
@@ -70,7 +77,10 @@ pub fn Drawing.new(features: [Text], dimensions: [Dimension]) -> Drawing fails R
     prove dimensions.has(dimension) and forest.share_a_datum(dimension.from, dimension.to)
     rival = forest.chain(dimension.from, dimension.to) else panic("a spare dimension closes a loop")
     others = spare[1..].map(other => other.name)
-    fail Rejection.over_dimensioned(Conflict { dimension, rival, others })
+    conflict = Conflict { dimension, rival, others }
+    prove conflict.names() == spare.map(one => one.name)
+    prove names_the_spares(conflict, forest)
+    fail Rejection.over_dimensioned(conflict)
   }
 
   Drawing { forest }
@@ -83,6 +93,19 @@ pub spec fn competes(dimensions: [Dimension], conflict: Conflict) -> Bool {
   dimensions.has(conflict.dimension)
     and is_chain(dimensions, conflict.rival, conflict.dimension.from, conflict.dimension.to)
     and every link in conflict.rival { link.dimension != conflict.dimension }
+}
+
+pub spec fn Conflict.names(self) -> [Text] { [@dimension.name] + @others }
+
+// The conflict names just the dimensions that the forest connects everything without.
+pub spec fn names_the_spares(conflict: Conflict, forest: Forest) -> Bool {
+  (every dimension in forest.dimensions {
+    forest.share_a_datum(dimension.from, dimension.to)
+      and (forest.uses(dimension) or conflict.names().has(dimension.name))
+  })
+    and every name in conflict.names() {
+      any dimension in forest.dimensions { dimension.name == name and not forest.uses(dimension) }
+    }
 }
 
 // No name is given twice, and each dimension joins two different features of the drawing.

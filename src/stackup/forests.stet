@@ -92,6 +92,7 @@ pub fn Forest.is_located_by(self, feature: Str, dimension: Dimension) -> Bool {
 // proportion to the chain's length.
 pub fn Forest.chain(self, from: Str, to: Str) -> List<Link>? {
   require @has(from), @has(to)
+  claim never panics
   claim terminates
   claim (result is not none) == @share_a_datum(from, to)
   claim if result is some(links) { is_chain(@dimensions, links, from, to) }
@@ -107,6 +108,11 @@ pub fn Forest.chain(self, from: Str, to: Str) -> List<Link>? {
     invariant @share_a_datum(near, far)
     invariant @is_climb(from_start, from, near, far)
     invariant @is_climb(from_end, to, far, near)
+
+    // Neither list can outgrow the forest, so a proof knows that this function returns.
+    invariant from_start.size <= @depth(from) - @depth(near) and from_start.size < 1 << 32
+    invariant from_end.size <= @depth(to) - @depth(far) and from_end.size < 1 << 32
+
     invariant every a in from_start {
       every b in from_end { a.from() != b.from() }
     }
