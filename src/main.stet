@@ -61,6 +61,8 @@ fn complain(exit: Exit, message: Str) -> Exit {
 }
 
 fn main() -> u8 {
+  claim never panics
+
   command = cli.read<Command>("stackup") catch e { return cli.report(e) }
   exit = run(command) catch failure {
     match failure {
