@@ -130,6 +130,9 @@ test "any other trouble exits with 2" with scenarios {
     expect run_command("check twice") == refusal(2, "the feature 'rim' is declared twice")
     expect run_command("check x") == refusal(2, "\"x\": no such file or folder")
     expect run_command("gap pocket tip lid") == refusal(2, "the drawing has no feature named 'lid'")
+    write_file("far", pocket + "dimension far rim -> loose 9000000 ±0 m")
+    expect run_command("gap far floor loose")
+      == refusal(2, "the gap is beyond 9,000 km, which is the longest length that can be held")
     expect run_command("gap pocket tip rim --unit feet").exit_code == 2
     expect run_command("gap pocket tip rim --places 13").exit_code == 2
   })

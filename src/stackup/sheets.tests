@@ -171,3 +171,18 @@ test "a bad line's message gives its number" {
   line = BadLine { number: 2, mistake: :unknown_unit("feet") }
   expect "{line}" == "line 2: 'feet' isn't one of the units um, mm, cm, m, thou, in"
 }
+
+test "each mistake's message says how to mend it" {
+  (text, words) = each(
+    ("features a", "a drawing begins with its units"),
+    ("units mm # a\rfeatures a", "end each line with LF or CR LF"),
+    ("{heading}units in", "the units are already set"),
+    ("{heading}dim d", "expected 'features' or 'dimension', but found 'dim'"),
+    ("{heading}dimension d a -> b 1", "expected a tolerance after the length"),
+    ("{heading}dimension d a -> b 1,5 ±0", "'1,5' isn't a number"),
+    ("{heading}dimension d a -> b 1e-10 ±0", "'1e-10' is too fine or too large"),
+    ("{heading}dimension d a -> b 1 -1 +1", "the limits cross"),
+    ("{heading}dimension d a -> b 9e9 ±1", "a limit is beyond 9,000 km"),
+  )
+  expect Sheet.read(text) fails BadLine(line) and "{line}".contains(words)
+}
