@@ -56,9 +56,11 @@ pub fn total(links: [Link]) -> Span? {
   var nominal: i128 = 0, smallest: i128 = 0, largest: i128 = 0
   for at, link in links {
     invariant nominal == nominal_sum(links[..at])
+
+    // The smallest gap has every link at its smallest.
     invariant smallest == smallest_sum(links[..at])
 
-    // The largest gap has every link at its largest, as the smallest has each at its smallest.
+    // The largest has every link at its largest.
     invariant largest == largest_sum(links[..at])
 
     span = link.contribution()

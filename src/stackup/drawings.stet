@@ -74,7 +74,6 @@ pub fn Drawing.new(features: [Text], dimensions: [Dimension]) -> Drawing fails R
   forest = searches.locate(features, dimensions)
   spare = dimensions.filter(dimension => not forest.uses(dimension))
   if spare.first() is some(dimension) {
-    prove dimensions.has(dimension) and forest.share_a_datum(dimension.from, dimension.to)
     rival = forest.chain(dimension.from, dimension.to) else panic("a spare dimension closes a loop")
     others = spare[1..].map(other => other.name)
     conflict = Conflict { dimension, rival, others }

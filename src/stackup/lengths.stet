@@ -133,7 +133,6 @@ pub Figure is Shown {
     point = padded.size - @places
     prove value_of_digits(padded.bytes, 10) == @digits.abs() by {
       zeros_add_nothing(padded.size - decimal(@digits.abs()).size, decimal(@digits.abs()))
-      decimal_back(@digits.abs())
     }
 
     if @places == 0 { return "{sign}{padded}" }
