@@ -9,7 +9,7 @@
 1. No part that's made within its tolerances has a gap outside the limits that I'm given, and a part can reach each of those limits.
 2. The links that I'm shown are my own dimensions. They run from the one feature to the other, and add up to the answer.
 3. A dimension that's followed backward is negated, and its limits are swapped.
-4. A drawing that locates a feature by two chains is rejected, even if their lengths agree, and the dimensions that are named really compete.
+4. A drawing that locates a feature by two chains is rejected, even if their lengths agree, and the dimensions that are named really compete. No `dimension` line of my file is ever passed over.
 5. Features that no chain connects get no answer, and those that one does connect get one.
 6. Rounding never hides a possible overlap.
 

@@ -76,13 +76,19 @@ fn main() {
 `Drawing.new` fails with a `Rejection`, and `gap` with a `NoGap`. `Sheet.read(text)` reads the file format, and can also fail with a `BadLine`. Checking a drawing takes time about in proportion to its size, and a gap in proportion to its chain. A million dimensions take a few seconds and about 700 MB.
 
 ## What's proved, and what isn't
-These are proved of the library, for every drawing:
-- No part that's made within its tolerances has a gap outside the limits that are returned, and for each limit there's such a part that reaches it.
-- The links are the drawing's own dimensions, lead from the one feature to the other, and add up exactly to the answer. A link that's followed backward is negated, with its limits swapped.
-- An accepted drawing has at most one chain between any two features. If its names are in order, a drawing is rejected only as over-dimensioned, and the dimension and the chain that are set against each other really do join the same two features.
-- Two declared features get an answer if a chain connects them, unless it's beyond 9,000 km, and get none otherwise.
-- The figures that are chosen for display enclose the exact limits, and the smallest is negative exactly when the exact value is. `can_overlap` is true exactly then too.
+These are proved, for every drawing:
+- **Limits.** No part that's made within its tolerances has a gap outside the limits that are returned, and for each limit there's such a part that reaches it.
+- **Links.** They're the drawing's own dimensions, lead from the one feature to the other, and add up exactly to the answer. A link that's followed backward is negated, with its limits swapped.
+- **Over-dimensioning.** An accepted drawing has at most one chain between any two features. If its names are in order, a drawing is rejected only as over-dimensioned. The dimension and the chain that are set against each other then really do join the same two features. Each of the other dimensions that a `Conflict` names is on a loop too, and every loop has a dimension that's either the first or one of those others.
+- **Connections.** Two declared features get an answer if a chain connects them, unless it's beyond 9,000 km, and get none otherwise.
+- **Reading.** If a file is accepted, its drawing has one dimension for each line that begins with the word `dimension`, in order, with that line's name and ends. Converting a number from its unit never rounds it.
+- **Rounding.** The text of a row's smallest figure is its exact value rounded down, that of its largest is rounded up, and that of its nominal is the nearest. The smallest has a minus sign exactly when the exact value is negative.
+- **The verdict.** `fit()` follows the exact limits, and `can_overlap` is true exactly when the smallest gap is negative. Once it has printed a gap, the `gap` command chooses exit code 1 in that case, and 0 otherwise.
+- **No panics.** `Sheet.read`, `Drawing.new`, `gap` and `report` never panic, and always end. Nor does the command panic. That assumes that memory doesn't run out, which here includes having fewer than 2^32 features and dimensions.
 
-The proofs don't rule out a panic. That the search finds every connection is checked on each call, and a miss would stop the program.
-
-These are only tested: reading the file, the table of units, turning figures into text and laying them out, the wording of verdicts and messages, which loop is reported and the list of other dimensions that close one, and the command. Gaps and rejections are also compared with a model that makes every extreme part of small generated drawings.
+The proofs stop there, and these are only tested:
+- **The rest of the reader:** a line's numbers, tolerance and unit, the `units` and `features` lines, and refusing a stray line break. Files are also damaged at every position, to see that no `dimension` line is lost.
+- **The table of units:** the size of each, which the proofs take as given, and its usual places.
+- **The rest of the report:** which figures go in which row and column, the wording of the verdict, and the note on rounding. Whole reports on generated drawings are read back in every unit, and compared with their exact limits.
+- **Which of a loop's dimensions is blamed,** and the order in which they're named. These are compared with a model, on generated drawings and on every sequence of five dimensions among four features. Gaps are also compared with a model that makes every extreme part.
+- **The messages, and the rest of the command:** its options, what it prints, its other exit codes, and handing the chosen code to the system.
