@@ -61,6 +61,11 @@ test "a size is never guessed or rounded" {
   expect mistake_in_size("1e30 ±0") == :inexact_number("1e30")
 }
 
+test "a number's thousands aren't taken for a deviation of zero" {
+  expect mistake_in_size(each("1 000 -0.5", "1 000 000 um", "50000 +1 000 um"))
+    == :malformed_tolerance
+}
+
 test "a size reads back as it was written" (nominal: i32, over: u32, under: u32) {
   (length, plus, minus) =
     (Millimetres.units(nominal), Millimetres.units(over), Millimetres.units(under))
