@@ -66,6 +66,33 @@ test "a number's thousands aren't taken for a deviation of zero" {
     == :malformed_tolerance
 }
 
+// Each "_" is where a drawing might set the thousands apart.
+const amounts: List<Text> = ["0", "0.5", "1_000", "1_000.0", "1_000.5", "1_250", "2_000_000"]
+
+// Returns sizes with no, one and two deviations, whether or not the format allows them.
+fn sizes_with_thousands() -> List<Text> {
+  var sizes = List<Text>()
+  for length in amounts {
+    sizes.push(length)
+    for first in amounts {
+      for sign in ["", "+", "-", "±"] {
+        sizes.push("{length} {sign}{first}")
+        for second in amounts { sizes.push("{length} {sign}{first} -{second}") }
+      }
+    }
+  }
+
+  sizes
+}
+
+test "however its thousands are set apart, a size is refused or means what it does without that" {
+  separator = each(" ", "\t", ",", "'", "_", "\u{a0}", "\u{2009}", "\u{202f}")
+  for size in sizes_with_thousands() {
+    span = span_of(size.replace("_", separator)) catch _ { continue }
+    expect span_of(size.replace("_", "")) == span
+  }
+}
+
 test "a size reads back as it was written" (nominal: i32, over: u32, under: u32) {
   (length, plus, minus) =
     (Millimetres.units(nominal), Millimetres.units(over), Millimetres.units(under))
