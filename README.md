@@ -44,6 +44,7 @@ The gap is how much further along the axis the second feature lies than the firs
 - `features` declares names, on as many lines as you like. A name is any one word, and a word that begins with `#` begins a comment.
 - `dimension NAME FROM -> TO LENGTH TOLERANCE [UNIT]` says that TO lies LENGTH further along the axis than FROM. A unit at the end covers all of that line's numbers.
 - Every dimension needs a tolerance. Write `±0.1`, `+-0.1` or `+/-0.1`, or else the upper and then the lower deviation, as in `+0.3 -0.1`, `0 -0.12` or `-0.007 -0.020`. Only zero may go without its sign.
+- Write a thousand as `1000`. `1,000` and `1 000` are refused, so a deviation can't be written `000`.
 
 Lengths are held exactly, as whole picometres, up to 9,000 km. A number may be up to 9 billion, with up to nine decimal places. One that can't be held exactly is refused, and never rounded.
 

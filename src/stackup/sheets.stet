@@ -167,6 +167,9 @@ fn read_deviation(word: Str, unit: Unit) -> Length {
   deviation = read_length(word, unit)
   has_sign = word.starts_with("+") or word.starts_with("-")
   if deviation != 0 and not has_sign { fail Mistake.malformed_tolerance }
+
+  // In "1 000 -0.5", the zeros are the length's thousands.
+  if word.starts_with("000") { fail Mistake.malformed_tolerance }
   deviation
 }
 
