@@ -44,6 +44,10 @@ if [ -w /dev/full ]; then
   code=0
   "$PROGRAM" gap gearbox.txt bearing2_face cover_lip > /dev/full 2> err || code=$?
   [ "$code" = 2 ]
+
+  code=0
+  "$PROGRAM" --help > /dev/full 2> err || code=$?
+  [ "$code" = 2 ] || { echo "lost help: expected exit code 2, but got $code"; exit 1; }
 fi
 
 # A very long chain, with its dimensions out of order, and then the same chain closed into a loop.
