@@ -39,16 +39,21 @@ expect_line out '^May touch'
 expect_exit 1 gap flush.txt proud rim
 expect_line out '^MAY OVERLAP'
 
-# An answer that's lost mustn't pass for a verdict.
-if [ -w /dev/full ]; then
+# Output that's lost mustn't pass for a verdict, or for a crash.
+expect_loss_reported() {
   code=0
-  "$PROGRAM" gap gearbox.txt bearing2_face cover_lip > /dev/full 2> err || code=$?
-  [ "$code" = 2 ]
+  "$PROGRAM" "$@" 2> err || code=$?
+  if [ "$code" != 2 ] || ! grep -q '^stackup: "standard output": ' err; then
+    echo "$*: output was lost, but the exit code is $code: $(head -c 500 err)" >&2
+    exit 1
+  fi
+}
 
-  code=0
-  "$PROGRAM" --help > /dev/full 2> err || code=$?
-  [ "$code" = 2 ] || { echo "lost help: expected exit code 2, but got $code"; exit 1; }
-fi
+for words in "check flush.txt" "gap flush.txt tip rim" "gap flush.txt proud rim" \
+    --help -h help "check --help" "gap --help"; do
+  expect_loss_reported $words >&-
+  if [ -w /dev/full ]; then expect_loss_reported $words > /dev/full; fi
+done
 
 # A very long chain, with its dimensions out of order, and then the same chain closed into a loop.
 awk -v n=100000 'BEGIN {
