@@ -48,7 +48,19 @@ fn show_gap(file: cli.File, from: Str, to: Str, display: Display) -> Exit {
   if gap.fit().can_overlap { :can_overlap } else { :success }
 }
 
-fn run(command: Command) -> Exit {
+// Left to itself, cli would print the help, and exit with a code of its own if that were lost.
+fn show_help(lines: [LogLine]) -> Exit {
+  io.write_stdout(lines.map(line => "{line}\n").join(""))
+  :success
+}
+
+fn run() -> Exit {
+  command = cli.read<Command>("stackup", prints_help: false) catch stop {
+    if stop.reason is :help { return show_help(stop.help) }
+    _ = cli.report(stop)
+    return :trouble
+  }
+
   match command {
     :check(file) => check(file)
     :gap(file, from, to, display) => show_gap(file, from, to, display)
@@ -63,8 +75,7 @@ fn complain(exit: Exit, message: Str) -> Exit {
 fn main() -> u8 {
   claim never panics
 
-  command = cli.read<Command>("stackup") catch e { return cli.report(e) }
-  exit = run(command) catch failure {
+  exit = run() catch failure {
     match failure {
       io.Error(error) => complain(:trouble, "{error}")
       BadLine(line) => complain(:trouble, "{line}")

@@ -137,3 +137,16 @@ test "any other trouble exits with 2" with scenarios {
     expect run_command("gap pocket tip rim --places 13").exit_code == 2
   })
 }
+
+test "help exits with 0, and a mistake in the command with 2" with scenarios {
+  with_tool(() => {
+    stdout = """
+      usage: stackup check FILE
+      check that no feature is dimensioned more than one way
+        -h, --help
+
+      """
+    expect run_command("check --help") == CommandResult { stdout }
+    expect run_command("check pocket --fast") == refusal(2, "unknown option --fast (see --help)")
+  })
+}
