@@ -52,10 +52,10 @@ pub fn Sheet.read(text: Str) -> Sheet fails BadLine | Rejection {
 
   // No dimension is lost or made up on the way, so none can hide a loop.
   claim if succeeds {
-    are_drawn_on(lines_of(text), result.drawing.forest.dimensions)
+    are_drawn_on(text.trim_prefix("\u{feff}").lines(), result.drawing.forest.dimensions)
   }
 
-  lines = lines_of(text)
+  lines = text.trim_prefix("\u{feff}").lines()
   var draft = Draft {}
   for index, line in lines {
     invariant are_drawn_on(lines[..index], draft.dimensions)
@@ -72,8 +72,6 @@ pub fn Sheet.read(text: Str) -> Sheet fails BadLine | Rejection {
   unit = draft.unit else fail BadLine { number: 1, mistake: :units_not_first }
   Sheet { drawing: Drawing.new(draft.features, draft.dimensions), unit }
 }
-
-fn lines_of(text: Str) -> List<Str> { text.trim_prefix("\u{feff}").lines() }
 
 // There's a dimension for each line whose first word is "dimension", in the same order.
 pub spec fn are_drawn_on(lines: [Str], dimensions: [Dimension]) -> Bool {
