@@ -49,4 +49,9 @@ pub fn gap(drawing: Drawing, from: Str, to: Str) -> Gap fails NoGap {
 }
 
 // Returns the gap as a table of its links, with limits rounded outward.
-pub fn report(found: Gap, scale: Scale) -> Text { reports.report(found, scale) }
+pub fn report(found: Gap, scale: Scale) -> Text {
+  claim never panics
+  claim terminates
+
+  reports.report(found, scale)
+}
