@@ -22,11 +22,11 @@ Build it with `stet build`, which writes tmp/main.
     $ tmp/main check examples/gearbox.txt
     No feature is over-dimensioned (5 dimensions).
 
-The gap is how much further along the axis the second feature lies than the first. So name them in the order in which they should lie, and a negative gap is an overlap. `--unit in` and `--places 6` change how it's shown. A smallest value is always rounded down, and a largest one up.
+The gap is how much further along the axis the second feature lies than the first. So name them in the order in which they should lie, and a negative gap is an overlap. `--unit in` and `--places 6` change how it's shown. A smallest value is always rounded down, and a largest one up. Put `--` before a name that begins with a dash, such as the datum `-A-`, or it's taken for an option.
 
 | Exit code | Meaning |
 |-|-|
-| 0 | The drawing is accepted, and the gap can't be negative |
+| 0 | The drawing is accepted, and the gap can't be negative. Or the help was asked for |
 | 1 | The features can overlap |
 | 2 | A mistake in the command or the file, or output that couldn't be written |
 | 3 | The drawing is over-dimensioned |
@@ -73,6 +73,8 @@ fn main() {
   Console.print(stackup.report(gap, Scale { unit: :millimetre, places: 2 }))
 }
 ```
+
+`over` and `under` are amounts, so a file's `+0.3 -0.1` is `over: 0.3, under: 0.1`. A negative `under` puts both limits above the length.
 
 `Drawing.new` fails with a `Rejection`, and `gap` with a `NoGap`. `Sheet.read(text)` reads the file format, and can also fail with a `BadLine`. Checking a drawing takes time about in proportion to its size, and a gap in proportion to its chain. A million dimensions take a few seconds and about 700 MB.
 

@@ -114,6 +114,15 @@ test "an over-dimensioned drawing is rejected, whatever is asked" with scenarios
   })
 }
 
+test "a name that begins with a dash can be asked about after --" with scenarios {
+  name = each("-A-", "-h")
+  with_tool(() => {
+    write_file("datum", pocket.replace("rim", name))
+    result = run_command("gap datum -- {name} tip")
+    expect result.exit_code == 1 and result.stdout.starts_with("Gap from {name} to tip,")
+  })
+}
+
 test "unconnected features get no answer" with scenarios {
   with_tool(() => {
     expect run_command("gap pocket tip loose")
