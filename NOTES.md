@@ -4,6 +4,9 @@
 - **Is a loop that no gap passes through still over-dimensioning?** Taken as yes. The whole drawing is rejected, and no gap is answered.
 - **May both limits lie on one side of the intended length,** as in a shaft of `20 -0.007 -0.020`? Taken as yes, since fits are drawn that way.
 - **Is a gap that can close to exactly zero an overlap?** Taken as no. It's reported as touching.
+- **If a drawing has several loops, must a rejection name every dimension on each?** Taken as no. It gives the whole of the first loop, and one dimension of each later one, whose rivals only show once the earlier loops are mended. Giving every loop in full could make the message far longer than the drawing.
+- **Should a file have to show that it's complete?** Taken as no, so one that's cut short is accepted if what's left can be read. If `0.39 ±0.005 in` loses its `in`, it's read in the drawing's unit, which can turn an overlap into a clear gap. Requiring a last line break would catch that, but refuse files that many editors save. Only a closing line, such as `end`, would also catch the loss of whole lines.
+- **Are two names that look alike the same feature?** Taken as no. If `é` is declared both as one character and as `e` with an accent, those are two features, and a loop through them isn't seen. The alternative is to refuse the second declaration.
 
 ## Rules that must always hold
 1. No part that's made within its tolerances has a gap outside the limits that I'm given, and a part can reach each of those limits.

@@ -90,7 +90,7 @@ These are proved, for every drawing:
 - **No panics.** `Sheet.read`, `Drawing.new`, `gap` and `report` never panic, and always end. Nor does the command panic. That assumes that memory doesn't run out, which here includes having fewer than 2^32 features and dimensions.
 
 The proofs stop there, and these are only tested:
-- **The rest of the reader:** a line's numbers, tolerance and unit, the `units` and `features` lines, and refusing a stray line break. Files are also damaged at every position, to see that no `dimension` line is lost.
+- **The rest of the reader:** that a good file is accepted, a line's numbers, tolerance and unit, the `units` and `features` lines, and refusing a stray line break. Files are also damaged at every position, to see that no `dimension` line is lost.
 - **The table of units:** the size of each, which the proofs take as given, and its usual places.
 - **The rest of the report:** which figures go in which row and column, the wording of the verdict, and the note on rounding. Whole reports on generated drawings are read back in every unit, and compared with their exact limits.
 - **Which of a loop's dimensions is blamed,** and the order in which they're named. These are compared with a model, on generated drawings and on every sequence of five dimensions among four features. Gaps are also compared with a model that makes every extreme part.
