@@ -48,6 +48,10 @@ The gap is how much further along the axis the second feature lies than the firs
 
 Lengths are held exactly, as whole picometres, up to 9,000 km. A number may be up to 9 billion, with up to nine decimal places. One that can't be held exactly is refused, and never rounded.
 
+Two slips can go unnoticed:
+- **A file that's cut short** is accepted if what's left can be read. Lines that are lost aren't checked, and if `0.39 ±0.005 in` loses its `in`, it's read in the drawing's unit, which can turn an overlap into a clear gap.
+- **Two names that only look alike** are different names. If `é` is declared both as one character and as `e` with an accent, those are two features, and a loop through them isn't seen.
+
 Adding `dimension play tip -> rim 0.6 ±0.3` to that drawing locates the rim twice:
 
     stackup: over-dimensioned: 'rim' is located from 'tip' both by 'play' and by 'pin' + 'depth'
