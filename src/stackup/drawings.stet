@@ -2,9 +2,14 @@
 import ./chains { is_chain }
 import ./dimensions { Dimension, Link }
 import ./forests { Forest }
+import ./requirements { BadRequirement, Fault, Requirement }
 import ./searches
 
-pub type Drawing { internal readonly forest: Forest }
+pub type Drawing {
+  internal readonly forest: Forest,
+  pub readonly requirements: List<Requirement> = [],
+  requirement_names: Set<Text> = Set(),
+}
   // No dimension is spare: each locates a feature, so none can close a loop.
   claim every dimension in @forest.dimensions { @forest.uses(dimension) }
 
@@ -86,6 +91,26 @@ pub fn Drawing.new(features: [Text], dimensions: [Dimension]) -> Drawing fails R
 }
 
 pub fn Drawing.dimensions(self) -> [Dimension] { @forest.dimensions }
+
+// Adds a requirement after those that the drawing already has.
+pub fn Drawing.add_requirement(edit self, take requirement: Requirement) fails BadRequirement {
+  if @fault_in(requirement) is some(fault) { fail BadRequirement { name: requirement.name, fault } }
+  @requirement_names.add(requirement.name)
+  @requirements.push(requirement)
+}
+
+fn Drawing.fault_in(self, requirement: Requirement) -> Fault? {
+  Requirement { name, from, to, .. } = requirement
+  if @requirement_names.has(name) { return :repeated_name }
+  if not @forest.has(from) { return :undeclared_feature(from) }
+  if not @forest.has(to) { return :undeclared_feature(to) }
+  if from == to { return :same_ends }
+  match (requirement.min, requirement.max) {
+    (none, none) => :no_limits
+    (some(least), some(most)) if least > most => :limits_crossed
+    else => none
+  }
+}
 
 // The conflict's dimension and its rival are separate chains between the same two features.
 pub spec fn competes(dimensions: [Dimension], conflict: Conflict) -> Bool {

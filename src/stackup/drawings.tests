@@ -113,3 +113,32 @@ test "a rejection's message names what's wrong" {
   expect message_for("aa") == "the dimension 'aa' goes from a feature to itself"
   expect message_for("az") == "the dimension 'az' ends at 'z', which isn't a declared feature"
 }
+
+test "requirements are kept in order, and may share a dimension's name or have equal limits" {
+  wanted = [
+    Requirement { name: "ab", from: "b", to: "a", min: -1, max: -1 },
+    Requirement { name: "apart", from: "a", to: "f", min: 0 },
+    Requirement { name: "again", from: "a", to: "b", max: 2 },
+  ]
+  var drawing = drawn("ab")
+  for requirement in wanted { drawing.add_requirement(requirement) }
+  expect drawing.requirements == wanted
+  expect drawing.forest.locations == drawn("ab").forest.locations
+}
+
+test "a bad requirement is refused by name, and leaves the drawing as it was" {
+  good = Requirement { name: "r", from: "a", to: "b", min: 1 }
+  (bad, message) = each(
+    (Requirement { ..good, name: "first" }, "two requirements are named 'first'"),
+    (Requirement { ..good, from: "y" }, "'r' ends at 'y', which isn't a declared feature"),
+    (Requirement { ..good, to: "z" }, "'r' ends at 'z', which isn't a declared feature"),
+    (Requirement { ..good, to: "a" }, "'r' goes from a feature to itself"),
+    (Requirement { ..good, min: none }, "'r' needs a min, a max or both"),
+    (Requirement { ..good, max: 0.999999999 }, "'r' has a min above its max"),
+  )
+  var drawing = drawn("ab")
+  drawing.add_requirement(Requirement { ..good, name: "first" })
+  expect drawing.add_requirement(bad) fails BadRequirement(why) and "{why}".ends_with(message)
+  drawing.add_requirement(good)
+  expect drawing.requirements.map(kept => kept.name) == ["first", "r"]
+}

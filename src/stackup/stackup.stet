@@ -10,6 +10,7 @@ import ./drawings
 import ./gaps
 import ./lengths
 import ./reports
+import ./requirements
 import ./sheets
 
 // Lengths are exact, and in millimetres. `Unit.length` converts from other units.
@@ -24,6 +25,9 @@ pub type Dimension = dimensions.Dimension
 pub type Drawing = drawings.Drawing
 pub type Sheet = sheets.Sheet
 
+// Say what a gap has to be with `Drawing.add_requirement`.
+pub type Requirement = requirements.Requirement
+
 // An answer, and how to show it.
 pub type Gap = gaps.Gap
 pub type Link = dimensions.Link
@@ -37,6 +41,8 @@ pub type Figure = lengths.Figure
 pub type ToleranceError = dimensions.ToleranceError
 pub type Rejection = drawings.Rejection
 pub type Conflict = drawings.Conflict
+pub type BadRequirement = requirements.BadRequirement
+pub type Fault = requirements.Fault
 pub type BadLine = sheets.BadLine
 pub type Mistake = sheets.Mistake
 pub type NoGap = gaps.NoGap
