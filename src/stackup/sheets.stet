@@ -4,9 +4,11 @@
 //     features floor rim tip
 //     dimension depth  floor -> rim  10.5 +0.2 0
 //     dimension pin    floor -> tip  0.39 ±0.005 in  # bought in
+//     require   recess tip -> rim   min 0.1 max 1
 import ./dimensions { Dimension, Span, ToleranceError }
 import ./drawings { Drawing, Rejection }
 import ./lengths { Length, Number, Unit }
+import ./requirements { BadRequirement, Requirement }
 
 // A drawing, and the unit that it's drawn in.
 pub data Sheet { drawing: Drawing, unit: Unit }
@@ -24,6 +26,8 @@ pub type Mistake =
   | not_a_number(Text)
   | inexact_number(Text)
   | bad_limits(ToleranceError)
+  | malformed_requirement
+  | bad_requirement(BadRequirement)
 
 pub BadLine is Shown {
   fn text(self) -> Text { "line {@number}: {@mistake.describe()}" }
@@ -35,13 +39,16 @@ fn Mistake.describe(self) -> Text {
     :units_not_first => "a drawing begins with its units, as in 'units mm'"
     :repeated_units => "the units are already set; to mix them, end a dimension with its own unit"
     :unknown_unit(word) => "'{word}' isn't one of the units {lengths.unit_symbols}"
-    :unknown_statement(word) => "expected 'features' or 'dimension', but found '{word}'"
+    :unknown_statement(word) => "expected 'features', 'dimension' or 'require', but found '{word}'"
     :malformed_dimension => "expected 'dimension NAME FROM -> TO LENGTH TOLERANCE'"
     :malformed_tolerance => "expected a tolerance after the length, such as '+-0.1' or '+0.3 -0.1'"
     :not_a_number(word) => "'{word}' isn't a number"
     :inexact_number(word) => "'{word}' is too fine or too large to be held exactly"
     :bad_limits(:limits_crossed) => "the limits cross; write the upper one first, as in '+0.3 -0.1'"
     :bad_limits(:too_long) => "a limit is beyond 9,000 km, the longest length that can be held"
+    :malformed_requirement =>
+      "expected 'require NAME FROM -> TO', and then 'min X', 'max Y' or 'min X max Y'"
+    :bad_requirement(why) => "{why}"
   }
 }
 
@@ -64,13 +71,32 @@ pub fn Sheet.read(text: Str) -> Sheet fails BadLine | Rejection {
       fail BadLine { number: index + 1, mistake: :stray_line_break }
     }
 
-    draft.add(words_before_comment(line)) catch mistake {
+    draft.add(index + 1, words_before_comment(line)) catch mistake {
       fail BadLine { number: index + 1, mistake }
     }
   }
 
   unit = draft.unit else fail BadLine { number: 1, mistake: :units_not_first }
-  Sheet { drawing: Drawing.new(draft.features, draft.dimensions), unit }
+  drawing = Drawing.new(draft.features, draft.dimensions) catch rejection {
+    // A bad requirement is a mistake in the file, which comes before over-dimensioning.
+    if rejection is :over_dimensioned(_) and not draft.required.is_empty() {
+      _ = with_requirements(Drawing.new(draft.features, []), draft.required)
+    }
+
+    fail rejection
+  }
+
+  Sheet { drawing: with_requirements(drawing, draft.required), unit }
+}
+
+fn with_requirements(take drawing: Drawing, required: [RequireLine]) -> Drawing {
+  for line in required {
+    drawing.add_requirement(line.requirement) catch why {
+      fail BadLine { number: line.number, mistake: :bad_requirement(why) }
+    }
+  }
+
+  drawing
 }
 
 // There's a dimension for each line whose first word is "dimension", in the same order.
@@ -104,9 +130,17 @@ fn words_before_comment(line: Str) -> List<Str> {
   words
 }
 
-type Draft { unit: Unit? = none, features: List<Text> = [], dimensions: List<Dimension> = [] }
+type Draft {
+  unit: Unit? = none,
+  features: List<Text> = [],
+  dimensions: List<Dimension> = [],
+  required: List<RequireLine> = [],
+}
 
-fn Draft.add(edit self, words: [Str]) {
+// A requirement's names can't be checked until the whole file is read.
+type RequireLine { number: Int, requirement: Requirement }
+
+fn Draft.add(edit self, number: Int, words: [Str]) {
   keyword = words.first() else return
   unit = @unit else {
     ["units", symbol] = words else fail Mistake.units_not_first
@@ -118,6 +152,8 @@ fn Draft.add(edit self, words: [Str]) {
     "units" => fail Mistake.repeated_units
     "features" => for name in words[1..] { @features.push(name) }
     "dimension" => @dimensions.push(read_dimension(words[1..], unit))
+    "require" =>
+      @required.push(RequireLine { number, requirement: read_requirement(words[1..], unit) })
     else => fail Mistake.unknown_statement(keyword)
   }
 }
@@ -128,14 +164,34 @@ fn read_unit(symbol: Str) -> Unit {
 
 fn read_dimension(words: [Str], sheet_unit: Unit) -> Dimension {
   [name, from, "->", to, nominal, ..] = words else fail Mistake.malformed_dimension
-  rest = words[5..]
-  span = if rest.last() is some(last) and last.bytes.all(byte => byte.is_letter()) {
-    read_span(nominal, rest[..rest.size - 1], read_unit(last))
-  } else {
-    read_span(nominal, rest, sheet_unit)
-  }
+  (tolerance, unit) = split_off_unit(words[5..], sheet_unit)
+  Dimension { name, from, to, span: read_span(nominal, tolerance, unit) }
+}
 
-  Dimension { name, from, to, span }
+fn read_requirement(words: [Str], sheet_unit: Unit) -> Requirement {
+  [name, from, "->", to, ..] = words else fail Mistake.malformed_requirement
+  (limits, unit) = split_off_unit(words[4..], sheet_unit)
+  match limits {
+    ["min", least] => Requirement { name, from, to, min: read_length(least, unit) }
+    ["max", most] => Requirement { name, from, to, max: read_length(most, unit) }
+    ["min", least, "max", most] => Requirement {
+      name,
+      from,
+      to,
+      min: read_length(least, unit),
+      max: read_length(most, unit),
+    }
+    else => fail Mistake.malformed_requirement
+  }
+}
+
+// Returns the words before a line's own unit, if it has one, and the unit that they're in.
+fn split_off_unit(words: [Str], sheet_unit: Unit) -> ([Str], Unit) {
+  if words.last() is some(last) and last.bytes.all(byte => byte.is_letter()) {
+    (words[..words.size - 1], read_unit(last))
+  } else {
+    (words, sheet_unit)
+  }
 }
 
 fn read_span(nominal: Str, tolerance: [Str], unit: Unit) -> Span {

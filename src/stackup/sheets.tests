@@ -1,4 +1,6 @@
+import ./gaps
 import ./lengths { Millimetres }
+import ./requirements { Fault }
 
 const heading = "units mm\nfeatures a b\n"
 
@@ -114,10 +116,12 @@ const commented = """
   dimension d a -> b 1 +.3 -.1 in # first
   dimension e c -> b 9e3 ±0
   # second
+  require r a -> g min -1 max 2 in # third
   dimension f c -> g -2 +-1
   features c g
   dimension h i -> a 0 0 0
   features i
+  require d i -> b max 0
   """
 
 // An editor may start a new line at any of these.
@@ -126,15 +130,15 @@ const line_breaks: List<Text> = ["\n", "\r", "\u{b}", "\u{c}", "\u{85}", "\u{202
 const scraps: List<Text> =
   line_breaks + ["", " ", "\t", "\r\n", "#", " #", "x", "1", "-", "\u{0}", "\u{1a}", "\u{feff}"]
 
-// Returns the name and ends on each line that a person would see begin with "dimension".
-fn dimension_lines(text: Str) -> List<Text> {
+// Returns the name and ends on each line that a person would see begin with the keyword.
+fn lines_with(keyword: Str, text: Str) -> List<Text> {
   var plain = text.trim_prefix("\u{feff}").replace("\t", " ")
   for line_break in line_breaks { plain = plain.replace(line_break, "\n") }
 
   var found = List<Text>()
   for line in plain.split('\n') {
     words = line.split(' ').filter(word => not word.is_empty())
-    if words.first() == "dimension" { found.push(words.first_items(5).join(" ")) }
+    if words.first() == keyword { found.push(words.first_items(5).join(" ")) }
   }
 
   found
@@ -144,7 +148,9 @@ fn dimension_lines(text: Str) -> List<Text> {
 fn expect_no_line_lost(text: Str) -> Bool {
   sheet = Sheet.read(text) catch _ { return false }
   read = sheet.drawing.dimensions().map(it => "dimension {it.name} {it.from} -> {it.to}")
-  expect read == dimension_lines(text)
+  expect read == lines_with("dimension", text)
+  required = sheet.drawing.requirements.map(it => "require {it.name} {it.from} -> {it.to}")
+  expect required == lines_with("require", text)
   true
 }
 
@@ -153,7 +159,7 @@ fn damaged(text: Str, at: Size, cut: Size, scrap: Str) -> Text {
   concat([text.bytes[..at], scrap, text.bytes[min(at + cut, text.size)..]]).utf8_lossy()
 }
 
-test "wherever a file is damaged, it's refused or every dimension line reaches the drawing" {
+test "wherever a file is damaged, it's refused or every dimension and requirement is read" {
   expect expect_no_line_lost(commented)
   for at in 0..=commented.size {
     for cut in [0, 1, commented.size] {
@@ -209,12 +215,98 @@ test "each mistake's message says how to mend it" {
     ("features a", "a drawing begins with its units"),
     ("units mm # a\rfeatures a", "end each line with LF or CR LF"),
     ("{heading}units in", "the units are already set"),
-    ("{heading}dim d", "expected 'features' or 'dimension', but found 'dim'"),
+    ("{heading}dim d", "expected 'features', 'dimension' or 'require', but found 'dim'"),
     ("{heading}dimension d a -> b 1", "expected a tolerance after the length"),
     ("{heading}dimension d a -> b 1,5 ±0", "'1,5' isn't a number"),
     ("{heading}dimension d a -> b 1e-10 ±0", "'1e-10' is too fine or too large"),
     ("{heading}dimension d a -> b 1 -1 +1", "the limits cross"),
     ("{heading}dimension d a -> b 9e9 ±1", "a limit is beyond 9,000 km"),
+    ("{heading}require r a -> b", "and then 'min X', 'max Y' or 'min X max Y'"),
+    ("{heading}require r a -> c min 1", "line 3: the requirement 'r' ends at 'c'"),
   )
   expect Sheet.read(text) fails BadLine(line) and "{line}".contains(words)
+}
+
+fn limits_of(words: Str) -> (Length?, Length?) {
+  requirement = Sheet.read("{heading}require r a -> b {words}").drawing.requirements[0]
+  (requirement.min, requirement.max)
+}
+
+test "a requirement has either limit or both, and its own unit covers them" {
+  expect limits_of("min 0.1") == (0.1, none)
+  expect limits_of("max -0.01 in") == (none, -0.254)
+  expect limits_of("min -5 max +1e1 thou # tight") == (-0.127, 0.254)
+  expect limits_of("min 2 max 2.") == (2, 2)
+  expect limits_of("min -9e9 max 9e9") == (-9_000_000_000, 9_000_000_000)
+}
+
+test "a requirement may come before its features, in the drawing's unit, under any name" {
+  sheet = Sheet.read("units in\nrequire min max -> in min 1\nfeatures max in")
+  expect sheet.drawing.requirements
+    == [Requirement { name: "min", from: "max", to: "in", min: 25.4 }]
+}
+
+fn mistake_in_limits(words: Str) -> Mistake? {
+  (try mistake_in("{heading}require r a -> b {words}")).1
+}
+
+test "a requirement's limits are never guessed or rounded" {
+  expect mistake_in("require r a -> b min 1\n{heading}") == (1, :units_not_first)
+  expect mistake_in("{heading}require {each("", "r a b min 1", "a -> b min 1", "r a -> min 1")}")
+    == (3, :malformed_requirement)
+  expect mistake_in_limits(
+    each("", "mm", "1", "MIN 1", "max 2 min 1", "min 1 min 2", "min 1 2", "min 1 mm max 2")
+  ) == :malformed_requirement
+  expect mistake_in_limits(each("min 1 000", "max 1 000 um", "min 1 mm mm", "min max 2"))
+    == :malformed_requirement
+  expect mistake_in_limits("min 1 max") == :unknown_unit("max")
+  expect mistake_in_limits("min 1,000") == :not_a_number("1,000")
+  expect mistake_in_limits("min ±1") == :not_a_number("±1")
+  expect mistake_in_limits("max 0.000000001 in") == :inexact_number("0.000000001")
+  expect mistake_in_limits("min 0 max 9000001 m") == :inexact_number("9000001")
+}
+
+test "a bad requirement is a mistake on its line, even in an over-dimensioned drawing" {
+  (words, fault) = each(
+    ("first b -> a max 1", Fault.repeated_name),
+    ("r a -> c min 1", Fault.undeclared_feature("c")),
+    ("r a -> a min 0", Fault.same_ends),
+    ("r a -> b min 0.3 max 0.1", Fault.limits_crossed),
+  )
+  rest = each("", "dimension d a -> b 1 ±0\ndimension e a -> b 1 ±0")
+  expect mistake_in("{heading}require first a -> b min 0\nrequire {words}\n{rest}")
+      is some((4, :bad_requirement(why)))
+    and why.fault == fault
+}
+
+type Feature = Int where 0 <= it < 5
+data Statement { from: Feature, to: Feature, length: i8, is_requirement: Bool }
+
+// Returns every gap of a file, or why it's rejected.
+fn answers(text: Str) -> Text {
+  drawing = Sheet.read(text).drawing catch Rejection(why) { return "{why}" }
+  var found = ""
+  for from in 0..5 {
+    for to in 0..5 {
+      found.add("{gaps.gap(drawing, "{from}", "{to}")}" catch why { "{why}" })
+    }
+  }
+
+  found
+}
+
+test "requirements change no gap, and no rejection" (statements: List<Statement>) {
+  var plain = "units mm\nfeatures 0 1 2 3 4\n", mixed = copy plain
+  for index, statement in statements.filter(it => it.from != it.to) {
+    ends = "n{index} {statement.from} -> {statement.to}"
+    if statement.is_requirement {
+      mixed.add("require {ends} min {statement.length} in\n")
+    } else {
+      line = "dimension {ends} {statement.length} +0.2 -0.1\n"
+      plain.add(line)
+      mixed.add(line)
+    }
+
+    expect answers(mixed) == answers(plain)
+  }
 }
