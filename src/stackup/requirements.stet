@@ -1,9 +1,21 @@
 // What a designer requires of a gap.
+import ./dimensions { Span }
 import ./lengths { Length }
 
 // Says that the gap from the feature `from` to the feature `to` must be at least `min` and at most
 // `max`. It locates nothing.
 pub data Requirement { name: Text, from: Text, to: Text, min: Length? = none, max: Length? = none }
+
+// Returns how many picometres the gap could shrink by and still meet `min`, which is negative if
+// it's already too small. That may be more than a Length holds.
+internal fn Requirement.room_to_shrink(self, gap: Span) -> i128? {
+  i128(gap.smallest.units) - (try @min).units
+}
+
+// The same, for growing and still meeting `max`.
+internal fn Requirement.room_to_grow(self, gap: Span) -> i128? {
+  i128((try @max).units) - gap.largest.units
+}
 
 // Why a drawing doesn't take a requirement.
 pub data BadRequirement { name: Text, fault: Fault }
@@ -20,5 +32,17 @@ pub BadRequirement is Shown {
       :no_limits => "the requirement '{@name}' needs a min, a max or both"
       :limits_crossed => "the requirement '{@name}' has a min above its max"
     }
+  }
+}
+
+// Something that a requirement needs worked out can't be held as a Length.
+pub data TooLong { requirement: Text, quantity: Quantity }
+
+pub type Quantity = gap | margin
+
+pub TooLong is Shown {
+  fn text(self) -> Text {
+    "the {@quantity.name} for '{@requirement}' is beyond 9,000 km, "
+      + "which is the longest length that can be held"
   }
 }

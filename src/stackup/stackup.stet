@@ -5,6 +5,7 @@
 //     if gap.fit().can_overlap { … }
 pub module
 
+import ./checks
 import ./dimensions
 import ./drawings
 import ./gaps
@@ -27,6 +28,8 @@ pub type Sheet = sheets.Sheet
 
 // Say what a gap has to be with `Drawing.add_requirement`.
 pub type Requirement = requirements.Requirement
+pub type Finding = checks.Finding
+pub type Verdict = checks.Verdict
 
 // An answer, and how to show it.
 pub type Gap = gaps.Gap
@@ -46,6 +49,8 @@ pub type Fault = requirements.Fault
 pub type BadLine = sheets.BadLine
 pub type Mistake = sheets.Mistake
 pub type NoGap = gaps.NoGap
+pub type TooLong = requirements.TooLong
+pub type Quantity = requirements.Quantity
 
 // Returns the smallest and largest gap from one feature to another, with the chain that sets it.
 pub fn gap(drawing: Drawing, from: Str, to: Str) -> Gap fails NoGap {
@@ -60,4 +65,11 @@ pub fn report(found: Gap, scale: Scale) -> Text {
   claim terminates
 
   reports.report(found, scale)
+}
+
+// Says whether each of the drawing's requirements is met, in their order.
+pub fn check(drawing: Drawing) -> List<Finding> fails TooLong {
+  claim same as checks.check
+
+  checks.check(drawing)
 }
