@@ -2,11 +2,11 @@
 import cli
 import io
 import system
-import ./stackup/stackup { BadLine, NoGap, Places, Rejection, Scale, Sheet, Unit }
+import ./stackup/stackup { BadLine, NoGap, Places, Rejection, Scale, Sheet, TooLong, Unit }
 
 // Finds worst-case gaps in a part drawing.
 type Command =
-  | check(file: cli.File)  // check that no feature is dimensioned more than one way
+  | check(file: cli.File, Display)  // check for over-dimensioning, and judge each requirement
   | gap(file: cli.File, from: Text, to: Text, Display)  // find the smallest and largest gap
 
 data Display {
@@ -17,19 +17,28 @@ data Display {
 Command is cli.Cli
 Display is cli.Cli { unit as "--unit UNIT", places as "--places" }
 
+fn Display.scale(self, sheet: Sheet) -> Scale {
+  unit = @unit else sheet.unit
+  Scale { unit, places: @places else unit.usual_places }
+}
+
 table Exit         | code: u8 {
   success          | 0
   can_overlap      | 1
+  not_met          | 1
   trouble          | 2
   over_dimensioned | 3
   unconnected      | 4
 }
 
-fn check(file: cli.File) -> Exit {
+fn check(file: cli.File, display: Display) -> Exit {
   sheet = Sheet.read(io.read_text(file.path()))
+  findings = stackup.check(sheet.drawing)
   count = sheet.drawing.dimensions().size.with_noun("dimension", "dimensions")
-  io.write_stdout("No feature is over-dimensioned ({count}).\n")
-  :success
+  lines = stackup.report_findings(findings, display.scale(sheet))
+  io.write_stdout("No feature is over-dimensioned ({count}).\n{lines}")
+  if findings.any(finding => finding.verdict is :unconnected) { return :unconnected }
+  if findings.any(finding => finding.verdict is :not_met(_, _)) { :not_met } else { :success }
 }
 
 fn show_gap(file: cli.File, from: Str, to: Str, display: Display) -> Exit {
@@ -42,9 +51,7 @@ fn show_gap(file: cli.File, from: Str, to: Str, display: Display) -> Exit {
 
   sheet = Sheet.read(io.read_text(file.path()))
   gap = stackup.gap(sheet.drawing, from, to)
-  unit = display.unit else sheet.unit
-  places = display.places else unit.usual_places
-  io.write_stdout(stackup.report(gap, Scale { unit, places }))
+  io.write_stdout(stackup.report(gap, display.scale(sheet)))
   if gap.fit().can_overlap { :can_overlap } else { :success }
 }
 
@@ -62,7 +69,7 @@ fn run() -> Exit {
   }
 
   match command {
-    :check(file) => check(file)
+    :check(file, display) => check(file, display)
     :gap(file, from, to, display) => show_gap(file, from, to, display)
   }
 }
@@ -79,6 +86,7 @@ fn main() -> u8 {
     match failure {
       io.Error(error) => complain(:trouble, "{error}")
       BadLine(line) => complain(:trouble, "{line}")
+      TooLong(what) => complain(:trouble, "{what}")
       Rejection(why) =>
         complain(if why is :over_dimensioned(_) { :over_dimensioned } else { :trouble }, "{why}")
       NoGap(why) =>

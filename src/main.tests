@@ -150,12 +150,101 @@ test "any other trouble exits with 2" with scenarios {
 test "help exits with 0, and a mistake in the command with 2" with scenarios {
   with_tool(() => {
     stdout = """
-      usage: stackup check FILE
-      check that no feature is dimensioned more than one way
+      usage: stackup check [options] FILE
+      check for over-dimensioning, and judge each requirement
+        --unit UNIT  um, mm, cm, m, thou or in (default: the drawing's)
+        --places N   decimal places (default: 3 for mm, 4 for in) (0 to 12)
         -h, --help
 
       """
     expect run_command("check --help") == CommandResult { stdout }
     expect run_command("check pocket --fast") == refusal(2, "unknown option --fast (see --help)")
+  })
+}
+
+const gearbox = """
+  units mm
+  features shoulder mouth cover_lip b1_face spacer_face b2_face breather
+  dimension bore shoulder -> mouth 52 +0.2 0
+  dimension spigot cover_lip -> mouth 3 ±0.05
+  dimension bearing1 shoulder -> b1_face 11.5 0 -0.12
+  dimension spacer b1_face -> spacer_face 1 ±0.002 in
+  dimension bearing2 spacer_face -> b2_face 11.5 0 -0.12
+
+  """
+
+const recess = """
+  units mm
+  features floor rim tip
+  dimension depth floor -> rim 10.5 +0.2 0
+  dimension pin floor -> tip 10 -0.007 -0.020
+
+  """
+
+// Runs a command on the file d.txt, which holds the drawing and these requirements.
+fn run_with(drawing: Str, requirements: [Str], command: Str) -> CommandResult {
+  write_file("d.txt", drawing + requirements.map(words => "require {words}\n").join(""))
+  run_command(command)
+}
+
+fn printed(exit_code: u8, lines: [Str]) -> CommandResult {
+  CommandResult { exit_code, stdout: lines.map(line => "{line}\n").join("") }
+}
+
+test "check exits with 0 if every requirement is met" with scenarios {
+  with_tool(() => {
+    required = [
+      "play b2_face -> cover_lip min 0.1 max 1.2",
+      "reach shoulder -> b2_face min 48.1092",
+      "press cover_lip -> b2_face max -0.01 in",
+    ]
+    expect run_with(gearbox, required, "check d.txt") == printed(0, [
+      "No feature is over-dimensioned (5 dimensions).",
+      "play: met, 0.499 to 1.141 mm, margin 0.059",
+      "reach: met, 48.109 to 48.451 mm, margin 0.000",
+      "press: met, -1.141 to -0.499 mm, margin 0.245",
+    ])
+  })
+}
+
+test "check exits with 4 if a requirement is unconnected, though another fails" with scenarios {
+  with_tool(() => {
+    required = ["vent shoulder -> breather min 1", "play b2_face -> cover_lip min 0.4993"]
+    expect run_with(gearbox, required, "check d.txt --places 2") == printed(4, [
+      "No feature is over-dimensioned (5 dimensions).",
+      "vent: UNCONNECTED",
+      "play: FAILS, 0.49 to 1.15 mm, margin -0.01",
+    ])
+  })
+}
+
+test "check exits with 1 if a requirement fails, and gap takes no notice" with scenarios {
+  with_tool(() => {
+    required = ["pin tip -> rim min 0.5 max 0.7"]
+    expect run_with(recess, required, "check d.txt --unit um") == printed(1, [
+      "No feature is over-dimensioned (2 dimensions).",
+      "pin: FAILS, 507.0 to 720.0 um, margin -20.0",
+    ])
+    expect run_command("gap d.txt tip rim") == run_with(recess, [], "gap d.txt tip rim")
+  })
+}
+
+test "a bad requirement is a mistake for every command" with scenarios {
+  command = each("gap d.txt tip rim", "check d.txt")
+  with_tool(() => {
+    expect run_with(recess, ["recess tip -> rim min 0.3 max 0.1"], command)
+      == refusal(2, "line 5: the requirement 'recess' has a min above its max")
+  })
+}
+
+const too_long = "is beyond 9,000 km, which is the longest length that can be held"
+
+test "check prints nothing if a gap or a margin is too long" with scenarios {
+  with_tool(() => {
+    required = ["vent tip -> loose min 0", "wide tip -> rim min -9e9"]
+    expect run_with(pocket, required, "check d.txt")
+      == refusal(2, "the margin for 'wide' {too_long}")
+    expect run_with("{pocket}dimension far rim -> loose 9e9 ±0\n", required, "check d.txt")
+      == refusal(2, "the gap for 'vent' {too_long}")
   })
 }

@@ -1,9 +1,10 @@
-// Lays a gap out for a person to read.
+// Lays answers out for a person to read.
 import printf
 import unicode
+import ./checks { Finding }
 import ./dimensions { Span }
 import ./gaps { Fit, Gap }
-import ./lengths { Figure, Scale, digits_of, is_numeral }
+import ./lengths { Figure, Length, Scale, digits_of, is_numeral }
 
 // Returns a table with a row for each link and one for the total, and then says whether it fits.
 pub fn report(gap: Gap, scale: Scale) -> Text {
@@ -75,4 +76,23 @@ table verdict(fit: Fit) -> Str {
   :may_touch       => "May touch: the gap can close, but there's no overlap."
   :may_overlap     => "MAY OVERLAP: the smallest gap is negative."
   :always_overlaps => "ALWAYS OVERLAPS: even the largest gap is negative."
+}
+
+// Returns a line for each finding.
+pub fn report_findings(findings: [Finding], scale: Scale) -> Text {
+  findings.map(finding => finding_line(finding, scale)).join("")
+}
+
+fn finding_line(finding: Finding, scale: Scale) -> Text {
+  name = printf.replace_control_chars(finding.requirement)
+  match finding.verdict {
+    :met(gap, margin) => "{name}: met, {measurements(gap, margin, scale)}\n"
+    :not_met(gap, margin) => "{name}: FAILS, {measurements(gap, margin, scale)}\n"
+    :unconnected => "{name}: UNCONNECTED\n"
+  }
+}
+
+fn measurements(gap: Span, margin: Length, scale: Scale) -> Text {
+  shown = figures(gap, scale)
+  "{shown.smallest} to {shown.largest} {scale.unit.symbol}, margin {scale.round_down(margin)}"
 }

@@ -82,6 +82,12 @@ test "a name can't send escapes to the terminal" {
   expect not report(gap, Scale { unit: :millimetre, places: 3 }).contains("\u{1b}")
 }
 
+test "nor can a requirement's name" {
+  findings = [Finding { requirement: "\u{1b}[2J", verdict: :unconnected }]
+  expect report_findings(findings, Scale { unit: :millimetre, places: 3 })
+    == "\u{fffd}[2J: UNCONNECTED\n"
+}
+
 // The rest of this file reads reports back as a designer would, with arithmetic and a table of
 // units of its own.
 table picometres_in(unit: Unit) -> Int {

@@ -73,3 +73,8 @@ pub fn check(drawing: Drawing) -> List<Finding> fails TooLong {
 
   checks.check(drawing)
 }
+
+// Returns a line for each finding, with its gap rounded outward and its margin down.
+pub fn report_findings(findings: [Finding], scale: Scale) -> Text {
+  reports.report_findings(findings, scale)
+}
