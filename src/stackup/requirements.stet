@@ -38,7 +38,7 @@ pub BadRequirement is Shown {
 // Something that a requirement needs worked out can't be held as a Length.
 pub data TooLong { requirement: Text, quantity: Quantity }
 
-pub type Quantity = gap | margin
+pub type Quantity = gap | margin | bound
 
 pub TooLong is Shown {
   fn text(self) -> Text {

@@ -13,6 +13,7 @@ import ./lengths
 import ./reports
 import ./requirements
 import ./sheets
+import ./solutions
 
 // Lengths are exact, and in millimetres. `Unit.length` converts from other units.
 pub type Length = lengths.Length
@@ -30,6 +31,9 @@ pub type Sheet = sheets.Sheet
 pub type Requirement = requirements.Requirement
 pub type Finding = checks.Finding
 pub type Verdict = checks.Verdict
+pub type Solution = solutions.Solution
+pub type Bound = solutions.Bound
+pub type Outcome = solutions.Outcome
 
 // An answer, and how to show it.
 pub type Gap = gaps.Gap
@@ -51,6 +55,7 @@ pub type Mistake = sheets.Mistake
 pub type NoGap = gaps.NoGap
 pub type TooLong = requirements.TooLong
 pub type Quantity = requirements.Quantity
+pub type UnknownDimension = solutions.UnknownDimension
 
 // Returns the smallest and largest gap from one feature to another, with the chain that sets it.
 pub fn gap(drawing: Drawing, from: Str, to: Str) -> Gap fails NoGap {
@@ -77,4 +82,12 @@ pub fn check(drawing: Drawing) -> List<Finding> fails TooLong {
 // Returns a line for each finding, with its gap rounded outward and its margin down.
 pub fn report_findings(findings: [Finding], scale: Scale) -> Text {
   reports.report_findings(findings, scale)
+}
+
+// Returns what the named dimension's intended length may be, with its deviations and all other
+// dimensions unchanged, so that every requirement whose chain follows it is met.
+pub fn solve(drawing: Drawing, name: Str) -> Solution fails UnknownDimension | TooLong {
+  claim same as solutions.solve
+
+  solutions.solve(drawing, name)
 }

@@ -22,3 +22,13 @@ test "a drawing can be built and asked about without a file" {
   expect not found.fit().can_overlap
   expect report(found, Scale { unit: :millimetre, places: 1 }).contains("-10.3")
 }
+
+test "requirements can be added, checked and solved for without a file" {
+  span = Span.toleranced(10, over: 0.3, under: 0.1)
+  var drawing = Drawing.new(["a", "b"], [Dimension { name: "pin", from: "a", to: "b", span }])
+  drawing.add_requirement(Requirement { name: "reach", from: "a", to: "b", min: 9.5 })
+
+  expect check(drawing) == [Finding { requirement: "reach", verdict: :met(span, 0.4) }]
+  expect solve(drawing, "pin")
+    == Solution { dimension: "pin", least: Bound { length: 9.6, requirement: "reach" }, most: none }
+}

@@ -1,0 +1,74 @@
+import ./sheets { Sheet }
+
+// The gap from tip to rim is 0.2 to 0.8. It follows pin backward, and depth forward.
+const pocket = """
+  units mm
+  features floor rim tip loose far
+  dimension depth floor -> rim 10.5 +0.2 0
+  dimension pin   floor -> tip 10 +0.3 -0.1
+  dimension reach floor -> far 9e9 ±0
+
+  """
+
+fn solved(name: Str, required: [Str]) -> Solution {
+  solve(Sheet.read(pocket + required.map(words => "require {words}\n").join("")).drawing, name)
+}
+
+fn bounds(name: Str, required: [Str]) -> Text {
+  solution = solved(name, required)
+  "{brief(solution.least)}, {brief(solution.most)}"
+}
+
+fn brief(side: Bound?) -> Text {
+  bound = side else return "-"
+  "{bound.length.text().without_trailing_zeros()} {bound.requirement}"
+}
+
+test "a min bounds a forward dimension from below, and a backward one from above" {
+  expect bounds("depth", ["r tip -> rim min 0.1"]) == "10.4 r, -"
+  expect bounds("pin", ["r tip -> rim min 0.1"]) == "-, 10.1 r"
+  expect bounds("depth", ["r tip -> rim max 1"]) == "-, 10.7 r"
+  expect bounds("pin", ["r tip -> rim max 1"]) == "9.8 r, -"
+  expect bounds("pin", ["r tip -> rim min 10.2 max 20"]) == "-9.2 r, 0 r"
+}
+
+test "the tightest requirement sets each bound, and the first wins a tie" {
+  required = ["z tip -> rim min 0.1 max 1", "a rim -> tip min -1 max -0.1"]
+  expect bounds("pin", required) == "9.8 z, 10.1 z"
+  expect bounds("pin", required + ["b floor -> tip min 9.700000001"]) == "9.800000001 b, 10.1 z"
+  expect bounds("pin", required + ["b floor -> tip max 10.399999999"]) == "9.8 z, 10.099999999 b"
+}
+
+test "a requirement is ignored if it's unconnected, or its chain leaves the dimension out" {
+  required = ["apart tip -> loose min 1", "unmet floor -> rim max 1"]
+  expect bounds("pin", required) == "-, -"
+}
+
+test "a requirement's name isn't a dimension's" {
+  expect solved("r", ["r tip -> rim min 0"]) fails UnknownDimension { name: "r" }
+}
+
+test "only a gap that's needed, or a bound that's given, can be too long" {
+  drawing =
+    Sheet.read("{pocket}dimension more far -> loose 1 ±0\nrequire r floor -> loose min 0").drawing
+  expect solve(drawing, "more") fails TooLong { requirement: "r", quantity: :gap }
+  expect solve(drawing, "pin") == Solution { dimension: "pin", least: none, most: none }
+
+  wide = "wide tip -> rim min -9e9 max 9e9"
+  expect solved("pin", [wide]) fails TooLong { requirement: "wide", quantity: :bound }
+  expect bounds("pin", [wide, "r tip -> rim min 0.1"]) == "-8999999989.2 wide, 10.1 r"
+
+  // The margin would be too long here, but it isn't needed.
+  expect bounds("reach", ["r floor -> far min -9e9"]) == "-9000000000 r, -"
+}
+
+test "exact bounds that meet leave one length, which may need more places" {
+  (limits, places, outcome) = each(
+    ("min 0.25 max 0.85", 2, Outcome.works),
+    ("min 0.25 max 0.85", 1, Outcome.too_few_places),
+    ("min 0.25 max 0.849999999", 12, Outcome.no_length_works),
+    ("min 0.25", 0, Outcome.works),
+  )
+  scale = Scale { unit: :millimetre, places }
+  expect solved("pin", ["r tip -> rim {limits}"]).outcome(scale) == outcome
+}
