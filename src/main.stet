@@ -2,12 +2,15 @@
 import cli
 import io
 import system
-import ./stackup/stackup { BadLine, NoGap, Places, Rejection, Scale, Sheet, TooLong, Unit }
+import ./stackup/stackup {
+  BadLine, NoGap, Places, Rejection, Scale, Sheet, TooLong, Unit, UnknownDimension,
+}
 
 // Finds worst-case gaps in a part drawing.
 type Command =
   | check(file: cli.File, Display)  // check for over-dimensioning, and judge each requirement
   | gap(file: cli.File, from: Text, to: Text, Display)  // find the smallest and largest gap
+  | solve(file: cli.File, dimension: Text, Display)  // find the lengths that meet the requirements
 
 data Display {
   unit: Unit?,      // um, mm, cm, m, thou or in (default: the drawing's)
@@ -26,6 +29,7 @@ table Exit         | code: u8 {
   success          | 0
   can_overlap      | 1
   not_met          | 1
+  no_length        | 1
   trouble          | 2
   over_dimensioned | 3
   unconnected      | 4
@@ -55,6 +59,14 @@ fn show_gap(file: cli.File, from: Str, to: Str, display: Display) -> Exit {
   if gap.fit().can_overlap { :can_overlap } else { :success }
 }
 
+fn solve(file: cli.File, dimension: Str, display: Display) -> Exit {
+  sheet = Sheet.read(io.read_text(file.path()))
+  solution = stackup.solve(sheet.drawing, dimension)
+  scale = display.scale(sheet)
+  io.write_stdout(stackup.report_solution(solution, scale))
+  if solution.outcome(scale) is :works { :success } else { :no_length }
+}
+
 // Left to itself, cli would print the help, and exit with a code of its own if that were lost.
 fn show_help(lines: [LogLine]) -> Exit {
   io.write_stdout(lines.map(line => "{line}\n").join(""))
@@ -71,6 +83,7 @@ fn run() -> Exit {
   match command {
     :check(file, display) => check(file, display)
     :gap(file, from, to, display) => show_gap(file, from, to, display)
+    :solve(file, dimension, display) => solve(file, dimension, display)
   }
 }
 
@@ -87,6 +100,7 @@ fn main() -> u8 {
       io.Error(error) => complain(:trouble, "{error}")
       BadLine(line) => complain(:trouble, "{line}")
       TooLong(what) => complain(:trouble, "{what}")
+      UnknownDimension(which) => complain(:trouble, "{which}")
       Rejection(why) =>
         complain(if why is :over_dimensioned(_) { :over_dimensioned } else { :trouble }, "{why}")
       NoGap(why) =>

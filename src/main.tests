@@ -111,6 +111,7 @@ test "an over-dimensioned drawing is rejected, whatever is asked" with scenarios
     message = "over-dimensioned: 'rim' is located from 'tip' both by 'play' and by 'pin' + 'depth'"
     expect run_command("check twice") == refusal(3, message)
     expect run_command("gap twice loose loose") == refusal(3, message)
+    expect run_command("solve twice pin") == refusal(3, message)
   })
 }
 
@@ -230,7 +231,7 @@ test "check exits with 1 if a requirement fails, and gap takes no notice" with s
 }
 
 test "a bad requirement is a mistake for every command" with scenarios {
-  command = each("gap d.txt tip rim", "check d.txt")
+  command = each("gap d.txt tip rim", "check d.txt", "solve d.txt pin")
   with_tool(() => {
     expect run_with(recess, ["recess tip -> rim min 0.3 max 0.1"], command)
       == refusal(2, "line 5: the requirement 'recess' has a min above its max")
@@ -246,5 +247,58 @@ test "check prints nothing if a gap or a margin is too long" with scenarios {
       == refusal(2, "the margin for 'wide' {too_long}")
     expect run_with("{pocket}dimension far rim -> loose 9e9 ±0\n", required, "check d.txt")
       == refusal(2, "the gap for 'vent' {too_long}")
+  })
+}
+
+test "solve names the requirement that sets each bound, and ignores the others" with scenarios {
+  with_tool(() => {
+    required = [
+      "play b2_face -> cover_lip min 0.1 max 1.2",
+      "reach shoulder -> b2_face max 48.7",
+      "back b2_face -> shoulder min -48.7",
+      "lip cover_lip -> mouth min 5",
+      "vent shoulder -> breather min 1",
+    ]
+    expect run_with(gearbox, required, "solve d.txt spacer")
+      == printed(0, ["at least 25.341 mm, for play", "at most 25.649 mm, for reach"])
+  })
+}
+
+test "solve exits with 1 if the exact bounds cross" with scenarios {
+  with_tool(() => {
+    expect run_with(recess, ["recess tip -> rim min 0.1 max 0.3"], "solve d.txt pin")
+      == printed(1, [
+        "at least 10.420 mm, for recess",
+        "at most 10.407 mm, for recess",
+        "No length works.",
+      ])
+  })
+}
+
+test "solve exits with 1 if only the rounded bounds cross" with scenarios {
+  with_tool(() => {
+    required = ["recess tip -> rim min 0.1 max 0.315"]
+    expect run_with(recess, required, "solve d.txt pin --places 2") == printed(1, [
+      "at least 10.41 mm, for recess",
+      "at most 10.40 mm, for recess",
+      "No length with so few places works.",
+    ])
+  })
+}
+
+test "a side with no bound has no line, and a bound may be negative" with scenarios {
+  with_tool(() => {
+    expect run_with(recess, ["deep tip -> rim min 11"], "solve d.txt pin --unit in")
+      == printed(0, ["at most -0.0195 in, for deep"])
+    expect run_with(recess, ["height floor -> tip min 9"], "solve d.txt depth")
+      == printed(0, ["No requirement depends on depth."])
+  })
+}
+
+test "solve refuses an unknown dimension, and a bound that's too long" with scenarios {
+  with_tool(() => {
+    expect run_with(recess, ["wide tip -> rim min -9e9 max 1"], "solve d.txt pin")
+      == refusal(2, "the bound for 'wide' {too_long}")
+    expect run_command("solve d.txt rim") == refusal(2, "the drawing has no dimension named 'rim'")
   })
 }

@@ -5,6 +5,7 @@ import ./checks { Finding }
 import ./dimensions { Span }
 import ./gaps { Fit, Gap }
 import ./lengths { Figure, Length, Scale, digits_of, is_numeral }
+import ./solutions { Bound, Outcome, Solution }
 
 // Returns a table with a row for each link and one for the total, and then says whether it fits.
 pub fn report(gap: Gap, scale: Scale) -> Text {
@@ -95,4 +96,33 @@ fn finding_line(finding: Finding, scale: Scale) -> Text {
 fn measurements(gap: Span, margin: Length, scale: Scale) -> Text {
   shown = figures(gap, scale)
   "{shown.smallest} to {shown.largest} {scale.unit.symbol}, margin {scale.round_down(margin)}"
+}
+
+// Returns a line for each bound, and then says if they leave no length to choose.
+pub fn report_solution(solution: Solution, scale: Scale) -> Text {
+  if solution.least is none and solution.most is none {
+    return "No requirement depends on {printf.replace_control_chars(solution.dimension)}.\n"
+  }
+
+  // The bounds are rounded inward, so that no length that's offered is outside them.
+  var text = ""
+  if solution.least is some(least) {
+    text.add("at least {scale.round_up(least.length)} {unit_and_reason(least, scale)}\n")
+  }
+
+  if solution.most is some(most) {
+    text.add("at most {scale.round_down(most.length)} {unit_and_reason(most, scale)}\n")
+  }
+
+  text + last_line(solution.outcome(scale))
+}
+
+fn unit_and_reason(bound: Bound, scale: Scale) -> Text {
+  "{scale.unit.symbol}, for {printf.replace_control_chars(bound.requirement)}"
+}
+
+table last_line(outcome: Outcome) -> Str {
+  :works           => ""
+  :too_few_places  => "No length with so few places works.\n"
+  :no_length_works => "No length works.\n"
 }

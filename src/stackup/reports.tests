@@ -82,10 +82,16 @@ test "a name can't send escapes to the terminal" {
   expect not report(gap, Scale { unit: :millimetre, places: 3 }).contains("\u{1b}")
 }
 
-test "nor can a requirement's name" {
-  findings = [Finding { requirement: "\u{1b}[2J", verdict: :unconnected }]
-  expect report_findings(findings, Scale { unit: :millimetre, places: 3 })
+test "nor can a name in a finding or a solution" {
+  name = "\u{1b}[2J"
+  scale = Scale { unit: :millimetre, places: 0 }
+  expect report_findings([Finding { requirement: name, verdict: :unconnected }], scale)
     == "\u{fffd}[2J: UNCONNECTED\n"
+
+  free = Solution { dimension: name, least: none, most: none }
+  expect report_solution(free, scale) == "No requirement depends on \u{fffd}[2J.\n"
+  expect report_solution(Solution { ..free, most: Bound { length: 1, requirement: name } }, scale)
+    == "at most 1 mm, for \u{fffd}[2J\n"
 }
 
 // The rest of this file reads reports back as a designer would, with arithmetic and a table of

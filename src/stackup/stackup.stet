@@ -91,3 +91,8 @@ pub fn solve(drawing: Drawing, name: Str) -> Solution fails UnknownDimension | T
 
   solutions.solve(drawing, name)
 }
+
+// Returns a line for each bound, rounded inward, and then says if they leave no length to choose.
+pub fn report_solution(solution: Solution, scale: Scale) -> Text {
+  reports.report_solution(solution, scale)
+}
