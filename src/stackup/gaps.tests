@@ -1,5 +1,6 @@
 import ./dimensions { Dimension }
 import ./lengths { Length, Millimetres }
+import ./parts { Feature, Sketch, make_part }
 
 fn dimension(from: Str, to: Str, length: Length, over: Length, under: Length) -> Dimension {
   Dimension { name: "{from}-{to}", from, to, span: Span.toleranced(length, over, under) }
@@ -48,27 +49,7 @@ test "a gap that's too long to hold is refused" {
   expect gap(drawing, "a", "c") fails :too_long
 }
 
-type Feature = Int where 0 <= it < 6
-type Amount = Int where -20 <= it <= 20
-data Sketch { from: Feature, to: Feature, length: Amount, over: u8, under: u8 }
 type Sketches = List<Sketch> where it.size <= 7
-
-// The model makes parts, and knows nothing of chains. It puts the feature `start` at 0, and places
-// what it can from there. A dimension is at its longest if its bit in `choice` is set.
-fn make_part(sketches: [Sketch], start: Feature, choice: Int) -> [Int?; 6] {
-  var positions: [Int?; 6] = [none; 6]
-  positions[start] = 0
-  for _ in sketches {
-    for index, sketch in sketches {
-      is_long = ((choice >> index) & 1) == 1
-      length = if is_long { sketch.length + sketch.over } else { sketch.length - sketch.under }
-      if positions[sketch.from] is some(at) { positions[sketch.to] = at + length }
-      if positions[sketch.to] is some(at) { positions[sketch.from] = at - length }
-    }
-  }
-
-  positions
-}
 
 test "matches the extremes of the parts that can be made" (
   drawn: Sketches,

@@ -1,4 +1,5 @@
-import ./lengths { Length, Places, Unit }
+import ./checks { Verdict }
+import ./lengths { Length, Millimetres, Places, Unit }
 import ./sheets { Sheet }
 
 fn pocket_report(pin: Str, unit: Unit, places: Places) -> Text {
@@ -232,5 +233,54 @@ test "a drawing's whole report reads back against its exact limits" (
     expect notes[0].starts_with(verdict_on(total))
     expect notes.size == if was_rounded { 2 } else { 1 }
     expect notes[1..].all(note => note.starts_with("Limits are rounded outward."))
+  }
+}
+
+test "a finding reads back with its gap rounded outward, and its margin down" (
+  gap: Span,
+  margin: Length,
+  scale: Scale,
+) {
+  verdict: Verdict = if margin < 0 { :not_met(gap, margin) } else { :met(gap, margin) }
+  line = report_findings([Finding { requirement: "r", verdict }], scale)
+  ["r:", word, smallest, "to", largest, unit, "margin", shown] =
+    line.words().list() else panic("a finding has 8 words")
+  expect word == if margin < 0 { "FAILS," } else { "met," }
+  expect unit == "{scale.unit.symbol},"
+
+  step = i128(picometres_in(scale.unit))
+  expect -step < printed_excess(smallest, gap.smallest.units, scale) <= 0
+  expect 0 <= printed_excess(largest, gap.largest.units, scale) < step
+  expect -step < printed_excess(shown, margin.units, scale) <= 0
+}
+
+test "bounds read back rounded inward, and a length is only offered if both allow it" (
+  least: i32,
+  most: i32,
+  places: Places,
+) {
+  solution = Solution {
+    dimension: "d",
+    least: Bound { length: Millimetres.units(least), requirement: "a" },
+    most: Bound { length: Millimetres.units(most), requirement: "b" },
+  }
+
+  for unit in Unit.all {
+    scale = Scale { unit, places }
+    text = report_solution(solution, scale)
+    words = text.words().list()
+    (low, high, step) = (words[2], words[8], i128(picometres_in(unit)))
+    expect 0 <= printed_excess(low, least, scale) < step
+    expect -step < printed_excess(high, most, scale) <= 0
+
+    ending = if least > most {
+      "No length works.\n"
+    } else if printed_excess(low, most, scale) > 0 {
+      "No length with so few places works.\n"
+    } else {
+      ""
+    }
+
+    expect text == "at least {low} {unit}, for a\nat most {high} {unit}, for b\n{ending}"
   }
 }

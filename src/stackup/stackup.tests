@@ -1,3 +1,5 @@
+import ./parts { Sketch, make_part }
+
 test "a drawing can be built and asked about without a file" {
   drawing = Drawing.new(
     ["floor", "rim", "tip"],
@@ -31,4 +33,113 @@ test "requirements can be added, checked and solved for without a file" {
   expect check(drawing) == [Finding { requirement: "reach", verdict: :met(span, 0.4) }]
   expect solve(drawing, "pin")
     == Solution { dimension: "pin", least: Bound { length: 9.6, requirement: "reach" }, most: none }
+}
+
+// These drawings are small, so that ties and exact fits are common. Feature n is dimensioned from
+// an earlier one, unless the branches run out first.
+type Corner = Int where 0 <= it < 5
+type Small = Int where -3 <= it <= 3
+data Branch { parent: Corner, is_backward: Bool, length: Small, is_over: Bool, is_under: Bool }
+type Branches = List<Branch> where 1 <= it.size <= 4
+
+// A requirement. With a `width`, `limit` is its min, and its max is that much more.
+data Wish { from: Corner, to: Corner, limit: Small, is_min: Bool, width: Corner? }
+type Wishes = List<Wish> where it.size <= 5
+data Limit { requirement: Text, from: Corner, to: Corner, value: Int, is_min: Bool }
+
+fn sketch(branches: [Branch]) -> List<Sketch> {
+  List.filled_by(branches.size, at => {
+    branch = branches[at]
+    (near, far) = (branch.parent % (at + 1), at + 1)
+    Sketch {
+      from: if branch.is_backward { far } else { near },
+      to: if branch.is_backward { near } else { far },
+      length: branch.length,
+      over: if branch.is_over { 2 } else { 0 },
+      under: if branch.is_under { 1 } else { 0 },
+    }
+  })
+}
+
+// Returns the drawing, and its requirements' limits for the model.
+fn draw(sketches: [Sketch], wishes: [Wish]) -> (Drawing, List<Limit>) {
+  var text = "units mm\nfeatures 0 1 2 3 4", limits = List<Limit>()
+  for at, it in sketches {
+    text.add("\ndimension d{at} {it.from} -> {it.to} {it.length} +{it.over} -{it.under}")
+  }
+
+  for at, wish in wishes.filter(wish => wish.from != wish.to) {
+    is_min = wish.is_min or wish.width is not none
+    first = Limit { requirement: "r{at}", from: wish.from, to: wish.to, value: wish.limit, is_min }
+    text.add("\nrequire r{at} {wish.from} -> {wish.to} {if is_min { "min" } else { "max" }}")
+    text.add(" {wish.limit}")
+    limits.push(first)
+    if wish.width is some(width) {
+      text.add(" max {wish.limit + width}")
+      limits.push(Limit { ..first, value: wish.limit + width, is_min: false })
+    }
+  }
+
+  (Sheet.read(text).drawing, limits)
+}
+
+// Returns how far inside the limit the worst part is, or none if parts don't fix that gap.
+fn worst_margin(sketches: [Sketch], limit: Limit) -> Int? {
+  var margins = List<Int>()
+  for choice in 0..1 << sketches.size {
+    measured = try make_part(sketches, limit.from, choice)[limit.to]
+    margins.push(if limit.is_min { measured - limit.value } else { limit.value - measured })
+  }
+
+  margins.min()
+}
+
+test "findings match the parts that can be made" (branches: Branches, wishes: Wishes) {
+  sketches = sketch(branches)
+  (drawing, limits) = draw(sketches, wishes)
+  findings = check(drawing)
+  expect findings.size == wishes.count(wish => wish.from != wish.to)
+  for at, finding in findings {
+    expect finding.requirement == "r{at}"
+    own = limits.filter(limit => limit.requirement == finding.requirement)
+    worst = own.filter_map(limit => worst_margin(sketches, limit)).min()
+    expect match finding.verdict {
+      :met(_, margin) => worst is some(n) and n >= 0 and margin == Millimetres(n)
+      :not_met(_, margin) => worst is some(n) and n < 0 and margin == Millimetres(n)
+      :unconnected => worst is none
+    }
+  }
+}
+
+// Returns the lengths that meet the limit, of all from -20 to 20. No bound is as far out as those.
+fn lengths_that_meet(sketches: [Sketch], index: Size, limit: Limit) -> List<Int> {
+  var resized = copy sketches, working = List<Int>()
+  for length in -20..=20 {
+    resized[index].length = length
+    if worst_margin(resized, limit) is some(margin) and margin >= 0 { working.push(length) }
+  }
+
+  working
+}
+
+test "bounds match trying every length" (branches: Branches, wishes: Wishes, pick: Corner) {
+  sketches = sketch(branches)
+  (drawing, limits) = draw(sketches, wishes)
+  index = pick % sketches.size
+  var least: Bound? = none, most: Bound? = none
+  for limit in limits {
+    // A limit that doesn't depend on the dimension is met by no length, or by all.
+    working = lengths_that_meet(sketches, index, limit)
+    shortest = Millimetres(working.first() else continue)
+    longest = Millimetres(working[working.size - 1])
+    if shortest > (least?.length else -20) {
+      least = Bound { length: shortest, requirement: limit.requirement }
+    }
+
+    if longest < (most?.length else 20) {
+      most = Bound { length: longest, requirement: limit.requirement }
+    }
+  }
+
+  expect solve(drawing, "d{index}") == Solution { dimension: "d{index}", least, most }
 }

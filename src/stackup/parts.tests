@@ -1,0 +1,21 @@
+// A slow model of the parts that a drawing allows, for other tests to compare with.
+pub type Feature = Int where 0 <= it < 6
+type Amount = Int where -20 <= it <= 20
+pub data Sketch { from: Feature, to: Feature, length: Amount, over: u8, under: u8 }
+
+// The model makes parts, and knows nothing of chains. It puts the feature `start` at 0, and places
+// what it can from there. A dimension is at its longest if its bit in `choice` is set.
+pub fn make_part(sketches: [Sketch], start: Feature, choice: Int) -> [Int?; 6] {
+  var positions: [Int?; 6] = [none; 6]
+  positions[start] = 0
+  for _ in sketches {
+    for index, sketch in sketches {
+      is_long = ((choice >> index) & 1) == 1
+      length = if is_long { sketch.length + sketch.over } else { sketch.length - sketch.under }
+      if positions[sketch.from] is some(at) { positions[sketch.to] = at + length }
+      if positions[sketch.to] is some(at) { positions[sketch.from] = at - length }
+    }
+  }
+
+  positions
+}
