@@ -20,6 +20,9 @@ expect_line() {
 
 cp "$(dirname "$0")/../examples/gearbox.txt" .
 expect_exit 0 check gearbox.txt
+expect_line out '^end_play: met, 0\.499 to 1\.141 mm, margin 0\.059$'
+expect_exit 0 solve gearbox.txt spacer
+expect_line out '^at most 25\.649 mm, for reach$'
 expect_exit 0 gap gearbox.txt bearing2_face cover_lip
 expect_line out '^total .* 0\.600 +0\.499 +1\.141$'
 expect_exit 1 gap gearbox.txt cover_lip bearing2_face
@@ -50,7 +53,7 @@ expect_loss_reported() {
 }
 
 for words in "check flush.txt" "gap flush.txt tip rim" "gap flush.txt proud rim" \
-    --help -h help "check --help" "gap --help"; do
+    "solve gearbox.txt spacer" --help -h help "check --help" "gap --help" "solve --help"; do
   expect_loss_reported $words >&-
   if [ -w /dev/full ]; then expect_loss_reported $words > /dev/full; fi
 done
@@ -67,6 +70,19 @@ awk -v n=100000 'BEGIN {
 expect_exit 0 gap long.txt f0 f100000
 expect_line out '^total .* 10000\.000 +9900\.000 +10300\.000$'
 [ "$(grep -c ' forward ' out)" = 100000 ]
+
+# The same chain, with a requirement on each link, and one on the whole that fails.
+cp long.txt required.txt
+awk -v n=100000 'BEGIN {
+  for (i = 0; i < n; i++) print "require r" i, "f" i, "->", "f" i + 1, "min 0.05"
+  print "require whole f" n, "-> f0 min -10299.99"
+}' >> required.txt
+expect_exit 1 check required.txt
+expect_line out '^whole: FAILS, -10300\.000 to -9900\.000 mm, margin -0\.010$'
+[ "$(grep -c ': met, 0.099 to 0.103 mm, margin 0.049$' out)" = 100000 ]
+expect_exit 0 solve required.txt d777
+expect_line out '^at least 0\.051 mm, for r777$'
+expect_line out '^at most 0\.090 mm, for whole$'
 
 echo 'dimension overall f0 -> f100000 10000 +300 -100' >> long.txt
 expect_exit 3 check long.txt
