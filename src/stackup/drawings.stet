@@ -13,6 +13,11 @@ pub type Drawing {
   // No dimension is spare: each locates a feature, so none can close a loop.
   claim every dimension in @forest.dimensions { @forest.uses(dimension) }
 
+  claim every requirement in @requirements { is_valid_in(@forest, requirement) }
+  claim every name: Text {
+    @requirement_names.has(name) == is_taken(name, @requirements)
+  }
+
 // Why a drawing is rejected.
 pub type Rejection =
   | repeated_feature(feature: Text)
@@ -54,7 +59,10 @@ fn Conflict.describe(self) -> Text {
 pub fn Drawing.new(features: [Text], dimensions: [Dimension]) -> Drawing fails Rejection {
   claim never panics
   claim terminates
-  claim if succeeds { result.forest.dimensions == dimensions }
+  claim if succeeds {
+    result.forest.dimensions == dimensions and result.requirements.is_empty()
+  }
+
   claim if succeeds {
     every feature: Text { result.forest.has(feature) == features.has(feature) }
   }
@@ -94,6 +102,16 @@ pub fn Drawing.dimensions(self) -> [Dimension] { @forest.dimensions }
 
 // Adds a requirement after those that the drawing already has.
 pub fn Drawing.add_requirement(edit self, take requirement: Requirement) fails BadRequirement {
+  claim never panics
+  claim terminates
+  claim succeeds
+    == (is_valid_in(@forest, requirement) and not is_taken(requirement.name, old @requirements))
+  claim @requirements
+    == if succeeds { old @requirements + [requirement] } else { old @requirements }
+
+  // Gaps come from the forest alone, so a requirement changes none of them.
+  claim identical(@forest, old @forest)
+
   if @fault_in(requirement) is some(fault) { fail BadRequirement { name: requirement.name, fault } }
   @requirement_names.add(requirement.name)
   @requirements.push(requirement)
@@ -110,6 +128,18 @@ fn Drawing.fault_in(self, requirement: Requirement) -> Fault? {
     (some(least), some(most)) if least > most => :limits_crossed
     else => none
   }
+}
+
+// The requirement joins two different features, and has limits that don't cross.
+pub spec fn is_valid_in(forest: Forest, requirement: Requirement) -> Bool {
+  forest.has(requirement.from)
+    and forest.has(requirement.to)
+    and requirement.from != requirement.to
+    and requirement.has_valid_limits()
+}
+
+pub spec fn is_taken(name: Str, requirements: [Requirement]) -> Bool {
+  any requirement in requirements { requirement.name == name }
 }
 
 // The conflict's dimension and its rival are separate chains between the same two features.

@@ -6,6 +6,11 @@ import ./lengths { Length }
 // `max`. It locates nothing.
 pub data Requirement { name: Text, from: Text, to: Text, min: Length? = none, max: Length? = none }
 
+pub spec fn Requirement.has_valid_limits(self) -> Bool {
+  if @min is some(least) and @max is some(most) { return least <= most }
+  @min is not none or @max is not none
+}
+
 // Returns how many picometres the gap could shrink by and still meet `min`, which is negative if
 // it's already too small. That may be more than a Length holds.
 internal fn Requirement.room_to_shrink(self, gap: Span) -> i128? {

@@ -62,10 +62,16 @@ pub fn Sheet.read(text: Str) -> Sheet fails BadLine | Rejection {
     are_drawn_on(text.trim_prefix("\u{feff}").lines(), result.drawing.forest.dimensions)
   }
 
+  // Nor is any requirement passed over.
+  claim if succeeds {
+    are_required_on(text.trim_prefix("\u{feff}").lines(), result.drawing.requirements)
+  }
+
   lines = text.trim_prefix("\u{feff}").lines()
   var draft = Draft {}
   for index, line in lines {
     invariant are_drawn_on(lines[..index], draft.dimensions)
+    invariant are_required_on(lines[..index], draft.required.map(it => it.requirement))
 
     if has_stray_break(line) {
       fail BadLine { number: index + 1, mistake: :stray_line_break }
@@ -90,6 +96,11 @@ pub fn Sheet.read(text: Str) -> Sheet fails BadLine | Rejection {
 }
 
 fn with_requirements(take drawing: Drawing, required: [RequireLine]) -> Drawing {
+  claim if succeeds {
+    identical(result.forest, drawing.forest)
+      and result.requirements == drawing.requirements + required.map(line => line.requirement)
+  }
+
   for line in required {
     drawing.add_requirement(line.requirement) catch why {
       fail BadLine { number: line.number, mistake: :bad_requirement(why) }
@@ -112,6 +123,21 @@ pub spec fn is_drawn_on(line: Str, dimension: Dimension) -> Bool {
     and words[1] == dimension.name
     and words[2] == dimension.from
     and words[4] == dimension.to
+}
+
+// There's a requirement for each line whose first word is "require", in the same order.
+pub spec fn are_required_on(lines: [Str], requirements: [Requirement]) -> Bool {
+  stated = lines.filter(line => line.word_list().first() == "require")
+  stated.size == requirements.size
+    and every at, requirement in requirements { is_required_on(stated[at], requirement) }
+}
+
+pub spec fn is_required_on(line: Str, requirement: Requirement) -> Bool {
+  words = line.word_list()
+  words.size >= 5
+    and words[1] == requirement.name
+    and words[2] == requirement.from
+    and words[4] == requirement.to
 }
 
 // Some editors start a new line at each of these, so what looks like a dimension on a line of its
