@@ -138,6 +138,11 @@ pub spec fn is_valid_in(forest: Forest, requirement: Requirement) -> Bool {
     and requirement.has_valid_limits()
 }
 
+pub spec fn chain_for(forest: Forest, requirement: Requirement) -> List<Link>? {
+  if not is_valid_in(forest, requirement) { return none }
+  forest.chain(requirement.from, requirement.to)
+}
+
 pub spec fn is_taken(name: Str, requirements: [Requirement]) -> Bool {
   any requirement in requirements { requirement.name == name }
 }

@@ -11,6 +11,22 @@ pub spec fn Requirement.has_valid_limits(self) -> Bool {
   @min is not none or @max is not none
 }
 
+// Says whether one part's gap satisfies the requirement.
+pub spec fn Requirement.allows(self, picometres: Int) -> Bool {
+  @allows_all(picometres, picometres)
+}
+
+// The margin is the most by which the gap could be widened on both sides, and still be allowed.
+pub spec fn Requirement.has_margin(self, smallest: Int, largest: Int, margin: Int) -> Bool {
+  @allows_all(smallest - margin, largest + margin)
+    and not @allows_all(smallest - margin - 1, largest + margin + 1)
+}
+
+pub spec fn Requirement.allows_all(self, smallest: Int, largest: Int) -> Bool {
+  (@min is not some(least) or least.units <= smallest)
+    and (@max is not some(most) or largest <= most.units)
+}
+
 // Returns how many picometres the gap could shrink by and still meet `min`, which is negative if
 // it's already too small. That may be more than a Length holds.
 internal fn Requirement.room_to_shrink(self, gap: Span) -> i128? {
