@@ -13,6 +13,11 @@ pub type Drawing {
   // No dimension is spare: each locates a feature, so none can close a loop.
   claim every dimension in @forest.dimensions { @forest.uses(dimension) }
 
+  // A name is enough to pick a dimension out.
+  claim every a in @forest.dimensions {
+    every b in @forest.dimensions { a.name != b.name or a == b }
+  }
+
   claim every requirement in @requirements { is_valid_in(@forest, requirement) }
   claim every name: Text {
     @requirement_names.has(name) == is_taken(name, @requirements)

@@ -55,7 +55,7 @@ pub fn gap(drawing: Drawing, from: Str, to: Str) -> Gap {
   Gap { from, to, links, span }
 }
 
-proof fn walk_keeps_its_datum(drawing: Drawing, links: [Link], from: Str, to: Str) {
+internal proof fn walk_keeps_its_datum(drawing: Drawing, links: [Link], from: Str, to: Str) {
   require drawing.forest.has(from), is_walk(drawing.forest.dimensions, links, from, to)
   claim drawing.forest.share_a_datum(from, to)
 

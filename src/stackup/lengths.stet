@@ -123,6 +123,10 @@ pub spec fn Scale.is_nearest(self, digits: Int, length: Length) -> Bool {
   -@unit.picometres <= 2 * @excess(digits, length) <= @unit.picometres
 }
 
+pub spec fn Scale.is_between(self, least: Length, digits: Int, most: Length) -> Bool {
+  @excess(digits, least) >= 0 and @excess(digits, most) <= 0
+}
+
 pub Figure is Shown {
   fn text(self) -> Text {
     claim is_numeral(result.bytes, @places) and digits_of(result.bytes, @places) == @digits
