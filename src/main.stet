@@ -36,6 +36,14 @@ table Exit         | code: u8 {
 }
 
 fn check(file: cli.File, display: Display) -> Exit {
+  claim if succeeds {
+    any stackup.check(_) returned found {
+      (result.code == 0) == found.all(it => it.verdict is :met(_, _))
+        and (result.code == 4) == found.any(it => it.verdict is :unconnected)
+        and result.code is 0 | 1 | 4
+    }
+  }
+
   sheet = Sheet.read(io.read_text(file.path()))
   findings = stackup.check(sheet.drawing)
   count = sheet.drawing.dimensions().size.with_noun("dimension", "dimensions")

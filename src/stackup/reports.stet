@@ -81,6 +81,9 @@ table verdict(fit: Fit) -> Str {
 
 // Returns a line for each finding.
 pub fn report_findings(findings: [Finding], scale: Scale) -> Text {
+  claim never panics
+  claim terminates
+
   findings.map(finding => finding_line(finding, scale)).join("")
 }
 
@@ -100,21 +103,38 @@ fn measurements(gap: Span, margin: Length, scale: Scale) -> Text {
 
 // Returns a line for each bound, and then says if they leave no length to choose.
 pub fn report_solution(solution: Solution, scale: Scale) -> Text {
+  claim never panics
+  claim terminates
+
   if solution.least is none and solution.most is none {
     return "No requirement depends on {printf.replace_control_chars(solution.dimension)}.\n"
   }
 
-  // The bounds are rounded inward, so that no length that's offered is outside them.
   var text = ""
   if solution.least is some(least) {
-    text.add("at least {scale.round_up(least.length)} {unit_and_reason(least, scale)}\n")
+    text.add("at least {least_figure(least, scale)} {unit_and_reason(least, scale)}\n")
   }
 
   if solution.most is some(most) {
-    text.add("at most {scale.round_down(most.length)} {unit_and_reason(most, scale)}\n")
+    text.add("at most {most_figure(most, scale)} {unit_and_reason(most, scale)}\n")
   }
 
   text + last_line(solution.outcome(scale))
+}
+
+// Bounds are rounded inward, so that no length that's offered is outside them.
+fn least_figure(bound: Bound, scale: Scale) -> Text {
+  claim is_numeral(result.bytes, scale.places)
+  claim scale.is_rounded_up(digits_of(result.bytes, scale.places), bound.length)
+
+  "{scale.round_up(bound.length)}"
+}
+
+fn most_figure(bound: Bound, scale: Scale) -> Text {
+  claim is_numeral(result.bytes, scale.places)
+  claim scale.is_rounded_down(digits_of(result.bytes, scale.places), bound.length)
+
+  "{scale.round_down(bound.length)}"
 }
 
 fn unit_and_reason(bound: Bound, scale: Scale) -> Text {

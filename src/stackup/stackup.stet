@@ -81,6 +81,9 @@ pub fn check(drawing: Drawing) -> List<Finding> fails TooLong {
 
 // Returns a line for each finding, with its gap rounded outward and its margin down.
 pub fn report_findings(findings: [Finding], scale: Scale) -> Text {
+  claim never panics
+  claim terminates
+
   reports.report_findings(findings, scale)
 }
 
@@ -94,5 +97,8 @@ pub fn solve(drawing: Drawing, name: Str) -> Solution fails UnknownDimension | T
 
 // Returns a line for each bound, rounded inward, and then says if they leave no length to choose.
 pub fn report_solution(solution: Solution, scale: Scale) -> Text {
+  claim never panics
+  claim terminates
+
   reports.report_solution(solution, scale)
 }
