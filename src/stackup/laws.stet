@@ -1,4 +1,4 @@
-// What a gap means for real parts. These are only proofs, and none of this is built.
+// What answers mean for real parts. These are only proofs, and none of this is built.
 import ./chains { has_no_repeats, is_chain, is_walk, largest_sum, smallest_sum }
 import ./checks
 import ./dimensions { Dimension, Direction, Link, Span }
@@ -12,9 +12,9 @@ import ./solutions { accepts }
 pub spec data Part { positions: SpecMap<Text, Position> }
 pub spec data Position { picometres: Int }
 
-pub spec fn Part.distance(self, from: Str, to: Str) -> Int {
-  (@positions.get(to)?.picometres else 0) - (@positions.get(from)?.picometres else 0)
-}
+pub spec fn Part.position(self, feature: Str) -> Int { @positions.get(feature)?.picometres else 0 }
+
+pub spec fn Part.distance(self, from: Str, to: Str) -> Int { @position(to) - @position(from) }
 
 pub spec fn Part.meets(self, dimensions: [Dimension]) -> Bool {
   every dimension in dimensions {
@@ -240,6 +240,19 @@ proof fn worst_part_exists(drawing: Drawing, worst: WorstCase, from: Str, to: St
   }
 
   made = Part { positions: worst.place(forest, forest.locations.keys()) }
+  placing_makes_the_worst_case(drawing, worst, made)
+  prove every link in worst.links { worst.travel(link) == worst.limit([link]) }
+  walk_reaches_its_limit(forest.dimensions, worst, made, worst.links, from, to)
+  prove made.meets(forest.dimensions)
+}
+
+proof fn placing_makes_the_worst_case(drawing: Drawing, worst: WorstCase, made: Part) {
+  spec forest = drawing.forest
+
+  require identical(made.positions, worst.place(forest, forest.locations.keys()))
+
+  claim worst.is_made_as(made, forest.dimensions)
+
   prove every dimension in forest.dimensions {
     made.distance(dimension.from, dimension.to) == worst.length(dimension)
   } by {
@@ -248,10 +261,6 @@ proof fn worst_part_exists(drawing: Drawing, worst: WorstCase, from: Str, to: St
     prove worst.position(forest, dimension.to) - worst.position(forest, dimension.from)
       == worst.length(dimension)
   }
-
-  prove every link in worst.links { worst.travel(link) == worst.limit([link]) }
-  walk_reaches_its_limit(forest.dimensions, worst, made, worst.links, from, to)
-  prove made.meets(forest.dimensions)
 }
 
 proof fn walk_reaches_its_limit(
@@ -329,14 +338,7 @@ proof fn nothing_holds_a_loose_gap(drawing: Drawing, requirement: Requirement) {
 
   worst = WorstCase { links: [], stretched: :forward }
   good = Part { positions: worst.place(forest, forest.locations.keys()) }
-  prove every dimension in forest.dimensions {
-    good.distance(dimension.from, dimension.to) == worst.length(dimension)
-  } by {
-    prove forest.uses(dimension)
-    prove forest.has(dimension.from) and forest.has(dimension.to)
-    prove worst.position(forest, dimension.to) - worst.position(forest, dimension.from)
-      == worst.length(dimension)
-  }
+  placing_makes_the_worst_case(drawing, worst, good)
 
   // No limit is as far out as this.
   beyond = if requirement.max is none { -(10.power(19)) } else { 10.power(19) }
@@ -350,8 +352,6 @@ proof fn nothing_holds_a_loose_gap(drawing: Drawing, requirement: Requirement) {
 
   prove bad.meets(forest.dimensions) and bad.distance(from, to) == beyond
 }
-
-spec fn Part.position(self, feature: Str) -> Int { @positions.get(feature)?.picometres else 0 }
 
 // Returns the part with all that's connected to `moved` slid along the axis.
 spec fn Part.slide(self, forest: Forest, features: [Text], moved: Str, shift: Int) -> Part {
