@@ -1,6 +1,6 @@
 # stackup
 
-Will the parts fit? stackup is a Stet library, with a small command, that traces the chain of dimensions between two features of a drawing and gives the smallest and largest gap that the tolerances allow. It rejects a drawing that dimensions a feature more than one way.
+Will the parts fit? stackup is a Stet library, with a small command, that traces the chain of dimensions between two features of a drawing and gives the smallest and largest gap that the tolerances allow. It rejects a drawing that dimensions a feature more than one way. You can record what each gap has to be, check them all at once, and find the length of a dimension that meets them.
 
 ## The command
 Build it with `stet build`, which writes tmp/main.
@@ -19,18 +19,34 @@ Build it with `stet build`, which writes tmp/main.
     Always clear: there's a gap even in the worst case.
     Limits are rounded outward. The total and the verdict come from the exact values.
 
+The gap is how much further along the axis the second feature lies than the first. So name them in the order in which they should lie, and a negative gap is an overlap. `--unit in` and `--places 6` change how it's shown. A smallest value is always rounded down, and a largest one up. Put `--` before a name that begins with a dash, such as the datum `-A-`, or it's taken for an option.
+
+`check` judges each of the drawing's requirements, in the file's order:
+
     $ tmp/main check examples/gearbox.txt
     No feature is over-dimensioned (5 dimensions).
+    end_play: met, 0.499 to 1.141 mm, margin 0.059
+    reach: met, 48.109 to 48.451 mm, margin 0.249
 
-The gap is how much further along the axis the second feature lies than the first. So name them in the order in which they should lie, and a negative gap is an overlap. `--unit in` and `--places 6` change how it's shown. A smallest value is always rounded down, and a largest one up. Put `--` before a name that begins with a dash, such as the datum `-A-`, or it's taken for an option.
+The figures are the smallest and largest gap. The margin is how far they stay inside the nearer limit, rounded down. A requirement `FAILS` if its exact margin is negative, and is `UNCONNECTED` if no chain joins its ends.
+
+`solve` says what a dimension's intended length may be, with its deviations and all other dimensions unchanged:
+
+    $ tmp/main solve examples/gearbox.txt spacer
+    at least 25.341 mm, for end_play
+    at most 25.649 mm, for reach
+
+It only looks at the requirements whose chains follow that dimension, and says so if there are none. Each line names the first requirement that sets that bound. The least is rounded up and the most down. If they cross, it adds `No length works.`, or `No length with so few places works.` if only rounding made them cross.
+
+Both take `--unit` and `--places`. With `solve`, the figures are in the unit that's printed, which may not be the one on the dimension's own line.
 
 | Exit code | Meaning |
 |-|-|
-| 0 | The drawing is accepted, and the gap can't be negative. Or the help was asked for |
-| 1 | The features can overlap |
-| 2 | A mistake in the command or the file, or output that couldn't be written |
+| 0 | The gap can't be negative, every requirement is met, or `solve` has a length to offer. Or the help was asked for |
+| 1 | The features can overlap, a requirement fails, or no length works |
+| 2 | A mistake in the command or the file, a gap, margin or bound beyond 9,000 km, or output that couldn't be written |
 | 3 | The drawing is over-dimensioned |
-| 4 | No chain connects the features |
+| 4 | No chain connects the features. For `check`, that goes for any requirement, even if another fails |
 
 ## The drawing file
     # A pin in a pocket.
@@ -38,12 +54,14 @@ The gap is how much further along the axis the second feature lies than the firs
     features floor rim tip
     dimension depth  floor -> rim  10.5  +0.2 0
     dimension pin    floor -> tip  0.39  ±0.005 in
+    require   recess tip   -> rim  min 0.1 max 1
 
 - `units` comes first, with one of `um`, `mm`, `cm`, `m`, `thou` and `in`.
-- Lines end with LF or CR LF. Any other line break inside a line, such as a lone CR, is refused, since it could hide a dimension in a comment.
+- Lines end with LF or CR LF. Any other line break inside a line, such as a lone CR, is refused, since it could hide a dimension or a requirement in a comment.
 - `features` declares names, on as many lines as you like. A name is any one word, and a word that begins with `#` begins a comment.
 - `dimension NAME FROM -> TO LENGTH TOLERANCE [UNIT]` says that TO lies LENGTH further along the axis than FROM. A unit at the end covers all of that line's numbers.
 - Every dimension needs a tolerance. Write `±0.1`, `+-0.1` or `+/-0.1`, or else the upper and then the lower deviation, as in `+0.3 -0.1`, `0 -0.12` or `-0.007 -0.020`. Only zero may go without its sign.
+- `require NAME FROM -> TO [min X] [max Y] [UNIT]` says that the gap from FROM to TO must be at least X and at most Y. Give one or both, in that order, with X no more than Y. They may be negative, as for a press fit. The ends are two different declared features, and no two requirements share a name. A requirement locates nothing.
 - Write a thousand as `1000`. `1,000` and `1 000` are refused, so a deviation can't be written `000`.
 
 Lengths are held exactly, as whole picometres, up to 9,000 km. A number may be up to 9 billion, with up to nine decimal places. One that can't be held exactly is refused, and never rounded.
@@ -60,13 +78,13 @@ Adding `dimension play tip -> rim 0.6 ±0.3` to that drawing locates the rim twi
 The library is the folder src/stackup, and [stackup.stet](src/stackup/stackup.stet) lists its interface. It does no input or output. Add it to your project with `stet add PATH/src/stackup local/stackup`.
 
 ```stet
-import local/stackup { Dimension, Drawing, Scale, Span }
+import local/stackup { Dimension, Drawing, Requirement, Scale, Span }
 
 fn main() {
   // Lengths are exact decimals, in millimetres.
   depth = Span.toleranced(10.5, over: 0.2, under: 0)
   pin = Span.toleranced(10, over: 0.3, under: 0.1)
-  drawing = Drawing.new(["floor", "rim", "tip"], [
+  var drawing = Drawing.new(["floor", "rim", "tip"], [
     Dimension { name: "depth", from: "floor", to: "rim", span: depth },
     Dimension { name: "pin", from: "floor", to: "tip", span: pin },
   ])
@@ -75,12 +93,23 @@ fn main() {
   if gap.fit().can_overlap { Console.print("The pin may stand proud.") }
   for link in gap.links { Console.print("{link.dimension.name}: {link.contribution()}") }
   Console.print(stackup.report(gap, Scale { unit: :millimetre, places: 2 }))
+
+  drawing.add_requirement(Requirement { name: "recess", from: "tip", to: "rim", min: 0.1 })
+  for finding in stackup.check(drawing) {
+    if finding.verdict is not :met(_, _) { Console.print("{finding.requirement} isn't met.") }
+  }
+
+  if stackup.solve(drawing, "pin").most is some(bound) {
+    Console.print("The pin may be up to {bound.length} long, for {bound.requirement}.")
+  }
 }
 ```
 
 `over` and `under` are amounts, so a file's `+0.3 -0.1` is `over: 0.3, under: 0.1`. A negative `under` puts both limits above the length.
 
-`Drawing.new` fails with a `Rejection`, and `gap` with a `NoGap`. `Sheet.read(text)` reads the file format, and can also fail with a `BadLine`. Checking a drawing takes time about in proportion to its size, and a gap in proportion to its chain. A million dimensions take a few seconds and about 700 MB.
+Margins and bounds are exact. A `Solution`'s bounds cross if no length works, which its `outcome` tells you. `report_findings` and `report_solution` give the command's lines.
+
+`Drawing.new` fails with a `Rejection`, `gap` with a `NoGap`, `add_requirement` with a `BadRequirement`, `check` with a `TooLong`, and `solve` with that or an `UnknownDimension`. `Sheet.read(text)` reads the file format, and can also fail with a `BadLine`. Checking a drawing takes time about in proportion to its size, and a gap in proportion to its chain. A million dimensions take a few seconds and about 700 MB. `check` and `solve` trace every requirement's chain, at about a second for each 2 to 6 million links.
 
 ## What's proved, and what isn't
 These are proved, for every drawing:
@@ -88,14 +117,18 @@ These are proved, for every drawing:
 - **Links.** They're the drawing's own dimensions, lead from the one feature to the other, and add up exactly to the answer. A link that's followed backward is negated, with its limits swapped.
 - **Over-dimensioning.** An accepted drawing has at most one chain between any two features. If its names are in order, a drawing is rejected only as over-dimensioned. The dimension and the chain that are set against each other then really do join the same two features. Each of the other dimensions that a `Conflict` names is on a loop too, and every loop has a dimension that's either the first or one of those others.
 - **Connections.** Two declared features get an answer if a chain connects them, unless it's beyond 9,000 km, and get none otherwise.
-- **Reading.** If a file is accepted, its drawing has one dimension for each line that begins with the word `dimension`, in order, with that line's name and ends. Converting a number from its unit never rounds it.
+- **Requirements.** `check` gives each requirement a finding, in order, and calls it met exactly when every part that's made within its tolerances satisfies it. Its gap and margin are exact, and it's unconnected just if it has no chain. `check` only fails if a gap or a margin is beyond 9,000 km. Once it has printed them, the command chooses exit code 0 if all are met, 4 if any is unconnected, and 1 otherwise.
+- **Bounds.** If `solve` answers, a length is within its exact bounds exactly when, in the drawing with that length, every part that's made within its tolerances satisfies every requirement that depends on the dimension. The text of the least is rounded up, and that of the most down. The `outcome` is that no length works exactly when the exact bounds cross, and that there are too few places when they don't, but no figure lies between them. Otherwise both rounded figures are within the exact bounds.
+- **Adding a requirement.** `add_requirement` accepts just the valid ones, and changes no gap and no dimension.
+- **Reading.** If a file is accepted, its drawing has one dimension for each line that begins with the word `dimension`, in order, with that line's name and ends. It likewise has one requirement for each line that begins with `require`. Converting a number from its unit never rounds it.
 - **Rounding.** The text of a row's smallest figure is its exact value rounded down, that of its largest is rounded up, and that of its nominal is the nearest. The smallest has a minus sign exactly when the exact value is negative.
 - **The verdict.** `fit()` follows the exact limits, and `can_overlap` is true exactly when the smallest gap is negative. Once it has printed a gap, the `gap` command chooses exit code 1 in that case, and 0 otherwise.
-- **No panics.** `Sheet.read`, `Drawing.new`, `gap` and `report` never panic, and always end. Nor does the command panic. That assumes that memory doesn't run out, which here includes having fewer than 2^32 features and dimensions.
+- **No panics.** `Sheet.read`, `Drawing.new`, `add_requirement`, `gap`, `check`, `solve` and the three reports never panic, and always end. Nor does the command panic. That assumes that memory doesn't run out, which here includes having fewer than 2^32 features, dimensions and requirements.
 
 The proofs stop there, and these are only tested:
-- **The rest of the reader:** that a good file is accepted, a line's numbers, tolerance and unit, the `units` and `features` lines, and refusing a stray line break. Files are also damaged at every position, to see that no `dimension` line is lost.
+- **The rest of the reader:** that a good file is accepted, a line's numbers, tolerance, limits and unit, the `units` and `features` lines, and refusing a stray line break. Files are also damaged at every position, to see that no `dimension` or `require` line is lost. Generated files are read with and without their `require` lines, to see that no gap or rejection changes.
 - **The table of units:** the size of each, which the proofs take as given, and its usual places.
 - **The rest of the report:** which figures go in which row and column, the wording of the verdict, and the note on rounding. Whole reports on generated drawings are read back in every unit, and compared with their exact limits.
+- **The rest of `check` and `solve`:** which requirement is named for a bound, that `solve` only refuses a known dimension when a gap or a bound is too long, and which figures and words go where in their lines. Findings and bounds are compared with a model that makes every extreme part at every length, and printed lines are read back.
 - **Which of a loop's dimensions is blamed,** and the order in which they're named. These are compared with a model, on generated drawings and on every sequence of five dimensions among four features. Gaps are also compared with a model that makes every extreme part.
 - **The messages, and the rest of the command:** its options, what it prints, its other exit codes, and handing the chosen code to the system.
