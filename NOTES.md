@@ -1,8 +1,7 @@
 # Notes
 
 ## Open questions about the spec
-- **Does `solve` need the gap at the dimension's present length?** Taken as yes. If a requirement depends on the dimension, and `gap` would refuse its gap as beyond 9,000 km, `solve` refuses too, even if the bounds could be held. The gaps of other requirements don't matter.
-- **May the library's `Mistake` gain cases, when its present callers have to keep working?** Taken as yes, since a `require` line can be wrong in new ways. A caller that matches every `Mistake` with no `else` needs arms for them. No other type that callers match or build has changed.
+- **May the library's records gain fields, when its present callers have to keep working?** Taken as yes, if each has a default. `Dimension` has to say that it's a half, and `Gap`, `Finding` and `Bound` have to carry the half picometre that halving can leave. Code that builds, reads or compares them is unaffected, but a pattern that lists every field of one needs `..`, and printing a whole one shows the new field.
 
 ## Rules that must always hold
 1. No part that's made within its tolerances has a gap outside the limits that I'm given, and a part can reach each of those limits.
@@ -14,6 +13,8 @@
 7. A requirement is called met exactly when every part made within its tolerances satisfies it, and no `require` line of my file is ever passed over.
 8. A length meets every requirement that depends on its dimension exactly when it's within the exact bounds, and rounding never offers one outside them.
 9. Adding a valid requirement never changes a gap, or whether a drawing is over-dimensioned.
+10. The bounds that `solve` gives for a `half` dimension are for the whole diameter, and never for its half.
+11. A drawing with no `half` dimension gets the same answers as it did before there were any.
 
 ## Other rules that a user would notice
 - A loop rejects the whole drawing, even if no gap or requirement passes through it.
@@ -26,6 +27,9 @@
 - A gap that can close to exactly zero is reported as touching, and isn't an overlap.
 - The gap from a feature to itself is exactly zero, with no links.
 - A gap with a limit or a nominal value beyond 9,000 km gets no answer, from any command.
+- `solve` needs the gap at the dimension's present length. If a requirement depends on the dimension, and its gap is beyond 9,000 km, `solve` refuses even if the bounds could be held. The gaps of other requirements don't matter.
+- Halving never rounds or refuses a diameter, even one that's an odd number of picometres. Figures, verdicts and the limit of 9,000 km all go by the exact half.
+- The library's `Mistake` may gain cases, so a caller that matches it should have an `else`.
 - Whether a margin or a bound is beyond 9,000 km goes by its exact value. One that isn't printed, because another is tighter, may be any size.
 - Unless `--places` is given, figures have 1 decimal place in `um` and `thou`, 3 in `mm`, 4 in `cm` and `in`, and 6 in `m`.
 - A report says that it's rounded exactly when some figure in it is, even if that's only in a link.
