@@ -61,6 +61,32 @@ pub spec fn fits(picometres: Int) -> Bool {
   -9_000_000_000_000_000_000 <= picometres <= 9_000_000_000_000_000_000
 }
 
+// A length as it's worked out, counted in half-picometres. Half of a Length is always one of these,
+// though it may not be a Length. The two have the same range.
+pub data ExactLength { halves: i128 }
+  where -18_000_000_000_000_000_000 <= halves <= 18_000_000_000_000_000_000
+
+pub fn exact(length: Length) -> ExactLength { ExactLength { halves: 2 * i128(length.units) } }
+
+// Returns none if that's too long for an ExactLength.
+pub fn from_halves(halves: i128) -> ExactLength? {
+  claim (result is not none) == halves_fit(halves)
+  claim if result is some(length) { length.halves == halves }
+
+  if not (-18_000_000_000_000_000_000 <= halves <= 18_000_000_000_000_000_000) { return none }
+  ExactLength { halves }
+}
+
+pub spec fn halves_fit(halves: Int) -> Bool {
+  -18_000_000_000_000_000_000 <= halves <= 18_000_000_000_000_000_000
+}
+
+// Rounds to a whole number of picometres.
+pub fn ExactLength.to_length(self, rounding: Round) -> Length {
+  picometres = @halves.div_round(2, rounding) else panic("2 isn't zero")
+  from_picometres(picometres) else panic("the two have the same range")
+}
+
 // How lengths are shown.
 pub data Scale { unit: Unit, places: Places }
 
@@ -73,57 +99,84 @@ const powers_of_ten: [Int; 13] = [
 ]
 
 // Returns the largest figure that isn't above the length. Use it for a lower limit.
-pub fn Scale.round_down(self, length: Length) -> Figure {
-  claim result.places == @places
-  claim @is_rounded_down(result.digits, length)
+pub fn ExactLength.round_down(self, scale: Scale) -> Figure {
+  claim result.places == scale.places
+  claim scale.is_rounded_down(result.digits, self)
 
   // However slight an overlap is, it still shows as one.
-  claim (result.digits < 0) == (length < 0)
+  claim (result.digits < 0) == (@halves < 0)
 
-  @round(length, :floor)
+  @round(scale, :floor)
 }
 
 // Returns the smallest figure that isn't below the length. Use it for an upper limit.
+pub fn ExactLength.round_up(self, scale: Scale) -> Figure {
+  claim result.places == scale.places
+  claim scale.is_rounded_up(result.digits, self)
+
+  @round(scale, :ceiling)
+}
+
+pub fn ExactLength.round_to_nearest(self, scale: Scale) -> Figure {
+  claim result.places == scale.places
+  claim scale.is_nearest(result.digits, self)
+
+  @round(scale, :half_even)
+}
+
+pub fn ExactLength.needs_rounding(self, scale: Scale) -> Bool {
+  @round_down(scale) != @round_up(scale)
+}
+
+fn ExactLength.round(self, scale: Scale, rounding: Round) -> Figure {
+  scaled = @halves * powers_of_ten[scale.places]
+  digits = scaled.div_round(2 * scale.unit.picometres, rounding) else panic("a unit isn't zero")
+  Figure { digits, places: scale.places }
+}
+
+// These do the same for a Length.
+pub fn Scale.round_down(self, length: Length) -> Figure {
+  claim result.places == @places
+  claim @is_rounded_down(result.digits, exact(length))
+  claim (result.digits < 0) == (length < 0)
+
+  exact(length).round_down(self)
+}
+
 pub fn Scale.round_up(self, length: Length) -> Figure {
   claim result.places == @places
-  claim @is_rounded_up(result.digits, length)
+  claim @is_rounded_up(result.digits, exact(length))
 
-  @round(length, :ceiling)
+  exact(length).round_up(self)
 }
 
 pub fn Scale.round_to_nearest(self, length: Length) -> Figure {
   claim result.places == @places
-  claim @is_nearest(result.digits, length)
+  claim @is_nearest(result.digits, exact(length))
 
-  @round(length, :half_even)
+  exact(length).round_to_nearest(self)
 }
 
-pub fn Scale.is_exact(self, length: Length) -> Bool { @round_down(length) == @round_up(length) }
-
-fn Scale.round(self, length: Length, rounding: Round) -> Figure {
-  scaled = i128(length.units) * powers_of_ten[@places]
-  digits = scaled.div_round(@unit.picometres, rounding) else panic("a unit isn't zero")
-  Figure { digits, places: @places }
-}
+pub fn Scale.is_exact(self, length: Length) -> Bool { not exact(length).needs_rounding(self) }
 
 // Positive if a figure with these digits is longer than the length, and negative if it's shorter.
-pub spec fn Scale.excess(self, digits: Int, length: Length) -> Int {
-  digits * @unit.picometres - length.units * 10.power(@places)
+pub spec fn Scale.excess(self, digits: Int, length: ExactLength) -> Int {
+  digits * 2 * @unit.picometres - length.halves * 10.power(@places)
 }
 
-pub spec fn Scale.is_rounded_down(self, digits: Int, length: Length) -> Bool {
+pub spec fn Scale.is_rounded_down(self, digits: Int, length: ExactLength) -> Bool {
   @excess(digits, length) <= 0 < @excess(digits + 1, length)
 }
 
-pub spec fn Scale.is_rounded_up(self, digits: Int, length: Length) -> Bool {
+pub spec fn Scale.is_rounded_up(self, digits: Int, length: ExactLength) -> Bool {
   @excess(digits - 1, length) < 0 <= @excess(digits, length)
 }
 
-pub spec fn Scale.is_nearest(self, digits: Int, length: Length) -> Bool {
-  -@unit.picometres <= 2 * @excess(digits, length) <= @unit.picometres
+pub spec fn Scale.is_nearest(self, digits: Int, length: ExactLength) -> Bool {
+  -@unit.picometres <= @excess(digits, length) <= @unit.picometres
 }
 
-pub spec fn Scale.is_between(self, least: Length, digits: Int, most: Length) -> Bool {
+pub spec fn Scale.is_between(self, least: ExactLength, digits: Int, most: ExactLength) -> Bool {
   @excess(digits, least) >= 0 and @excess(digits, most) <= 0
 }
 

@@ -43,3 +43,28 @@ test "the text of a rounded limit still encloses the length" (length: Length, pl
   expect low <= length <= high
   expect scale.is_exact(length) == (low == length)
 }
+
+test "half a picometre is shown exactly, or rounded as any other length is" {
+  (halves, places, expected) = each(
+    (1, 10, "0.0000000005 0.0000000005 0.0000000005"),
+    (1, 9, "0.000000000 0.000000000 0.000000001"),
+    (-1, 3, "-0.001 0.000 0.000"),
+    (-3, 9, "-0.000000002 -0.000000002 -0.000000001"),
+    (1_000_001, 3, "0.000 0.001 0.001"),
+  )
+  (length, scale) = (ExactLength { halves }, Scale { unit: :millimetre, places })
+  expect "{length.round_down(scale)} {length.round_to_nearest(scale)} {length.round_up(scale)}"
+    == expected
+  expect length.needs_rounding(scale) == (places < 10)
+}
+
+test "an exact length reaches 9,000 km, and not half a picometre further" {
+  sign = each(1, -1)
+  longest = exact(Millimetres(sign * 9_000_000_000))
+  expect from_halves(longest.halves) == longest
+  expect from_halves(longest.halves + sign) is none
+
+  nearly = ExactLength { halves: longest.halves - sign }
+  expect nearly.to_length(:up) == Millimetres(sign * 9_000_000_000)
+  expect nearly.to_length(:down).abs() == 8_999_999_999.999999999
+}

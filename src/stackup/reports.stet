@@ -4,7 +4,7 @@ import unicode
 import ./checks { Finding }
 import ./dimensions { Span }
 import ./gaps { Fit, Gap }
-import ./lengths { Figure, Length, Scale, digits_of, is_numeral }
+import ./lengths { Figure, Length, Scale, digits_of, exact, is_numeral }
 import ./solutions { Bound, Outcome, Solution }
 
 // Returns a table with a row for each link and one for the total, and then says whether it fits.
@@ -39,8 +39,8 @@ pub data Figures { nominal: Figure, smallest: Figure, largest: Figure }
 pub fn figures(span: Span, scale: Scale) -> Figures {
   // The limits that are shown enclose the real ones, and an overlap is never rounded away.
   claim result.smallest.places == scale.places and result.largest.places == scale.places
-  claim scale.excess(result.smallest.digits, span.smallest) <= 0
-  claim scale.excess(result.largest.digits, span.largest) >= 0
+  claim scale.excess(result.smallest.digits, exact(span.smallest)) <= 0
+  claim scale.excess(result.largest.digits, exact(span.largest)) >= 0
   claim (result.smallest.digits < 0) == (span.smallest < 0)
 
   Figures {
@@ -57,10 +57,10 @@ fn cells(span: Span, scale: Scale) -> List<Text> {
   claim result.size == 3 and every cell in result { is_numeral(cell.bytes, places) }
 
   // Read back as numbers, the limits enclose the real ones, and an overlap keeps its minus sign.
-  claim scale.is_rounded_down(digits_of(result[1].bytes, places), span.smallest)
-  claim scale.is_rounded_up(digits_of(result[2].bytes, places), span.largest)
+  claim scale.is_rounded_down(digits_of(result[1].bytes, places), exact(span.smallest))
+  claim scale.is_rounded_up(digits_of(result[2].bytes, places), exact(span.largest))
   claim result[1].starts_with("-") == (span.smallest < 0)
-  claim scale.is_nearest(digits_of(result[0].bytes, places), span.nominal)
+  claim scale.is_nearest(digits_of(result[0].bytes, places), exact(span.nominal))
 
   shown = figures(span, scale)
   ["{shown.nominal}", "{shown.smallest}", "{shown.largest}"]
@@ -125,14 +125,14 @@ pub fn report_solution(solution: Solution, scale: Scale) -> Text {
 // Bounds are rounded inward, so that no length that's offered is outside them.
 fn least_figure(bound: Bound, scale: Scale) -> Text {
   claim is_numeral(result.bytes, scale.places)
-  claim scale.is_rounded_up(digits_of(result.bytes, scale.places), bound.length)
+  claim scale.is_rounded_up(digits_of(result.bytes, scale.places), exact(bound.length))
 
   "{scale.round_up(bound.length)}"
 }
 
 fn most_figure(bound: Bound, scale: Scale) -> Text {
   claim is_numeral(result.bytes, scale.places)
-  claim scale.is_rounded_down(digits_of(result.bytes, scale.places), bound.length)
+  claim scale.is_rounded_down(digits_of(result.bytes, scale.places), exact(bound.length))
 
   "{scale.round_down(bound.length)}"
 }

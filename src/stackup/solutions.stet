@@ -3,7 +3,7 @@ import ./chains { largest_sum, smallest_sum }
 import ./dimensions { Dimension }
 import ./drawings { Drawing, chain_for, is_valid_in }
 import ./forests { Forest }
-import ./lengths { Length, Scale }
+import ./lengths { Length, Scale, exact }
 import ./requirements { Requirement, TooLong }
 
 // Limits on a dimension's intended length. They cross if no length works, and there are none if no
@@ -136,10 +136,16 @@ pub fn Solution.outcome(self, scale: Scale) -> Outcome {
   // Either both rounded bounds are within the exact ones, or no figure of this scale is.
   claim if @least is some(low) and @most is some(high) {
     if result is :works {
-      scale.is_between(low.length, scale.round_up(low.length).digits, high.length)
-        and scale.is_between(low.length, scale.round_down(high.length).digits, high.length)
+      scale.is_between(exact(low.length), scale.round_up(low.length).digits, exact(high.length))
+        and scale.is_between(
+          exact(low.length),
+          scale.round_down(high.length).digits,
+          exact(high.length),
+        )
     } else {
-      every digits: Int { not scale.is_between(low.length, digits, high.length) }
+      every digits: Int {
+        not scale.is_between(exact(low.length), digits, exact(high.length))
+      }
     }
   } else {
     result is :works

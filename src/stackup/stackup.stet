@@ -17,6 +17,7 @@ import ./solutions
 
 // Lengths are exact, and in millimetres. `Unit.length` converts from other units.
 pub type Length = lengths.Length
+pub type ExactLength = lengths.ExactLength
 pub type Millimetres = lengths.Millimetres
 pub type Number = lengths.Number
 pub type Unit = lengths.Unit
