@@ -57,7 +57,9 @@ fn show_gap(file: cli.File, from: Str, to: Str, display: Display) -> Exit {
   // The exit code follows the exact smallest gap, so features that can only touch don't overlap.
   claim if succeeds {
     any stackup.gap(_, start, end) returned gap {
-      start == from and end == to and result.code == if gap.span.smallest < 0 { 1 } else { 0 }
+      start == from
+        and end == to
+        and result.code == if gap.exact_span().smallest.halves < 0 { 1 } else { 0 }
     }
   }
 

@@ -1,5 +1,5 @@
 // What a chain of dimensions is, and what it adds up to.
-import ./dimensions { Dimension, Link, Span }
+import ./dimensions { Dimension, Link, ExactSpan }
 import ./lengths
 
 // The links are all from `dimensions`, and lead from one feature to the other without a break.
@@ -22,33 +22,33 @@ pub spec fn has_no_repeats(links: [Link]) -> Bool {
   }
 }
 
-// These sums are in picometres.
+// These sums are in half-picometres.
 pub spec fn nominal_sum(links: [Link]) -> Int {
-  links.sum(link => link.contribution().nominal.units)
+  links.sum(link => link.exact_contribution().nominal.halves)
 }
 
 pub spec fn smallest_sum(links: [Link]) -> Int {
-  links.sum(link => link.contribution().smallest.units)
+  links.sum(link => link.exact_contribution().smallest.halves)
 }
 
 pub spec fn largest_sum(links: [Link]) -> Int {
-  links.sum(link => link.contribution().largest.units)
+  links.sum(link => link.exact_contribution().largest.halves)
 }
 
-pub spec fn adds_up_to(links: [Link], span: Span) -> Bool {
-  span.nominal.units == nominal_sum(links)
-    and span.smallest.units == smallest_sum(links)
-    and span.largest.units == largest_sum(links)
+pub spec fn adds_up_to(links: [Link], span: ExactSpan) -> Bool {
+  span.nominal.halves == nominal_sum(links)
+    and span.smallest.halves == smallest_sum(links)
+    and span.largest.halves == largest_sum(links)
 }
 
 pub spec fn total_fits(links: [Link]) -> Bool {
-  lengths.fits(nominal_sum(links))
-    and lengths.fits(smallest_sum(links))
-    and lengths.fits(largest_sum(links))
+  lengths.halves_fit(nominal_sum(links))
+    and lengths.halves_fit(smallest_sum(links))
+    and lengths.halves_fit(largest_sum(links))
 }
 
 // Returns the worst case of the links together, or none if that's too long for a Length.
-pub fn total(links: [Link]) -> Span? {
+pub fn total(links: [Link]) -> ExactSpan? {
   claim (result is not none) == total_fits(links)
   claim if result is some(span) { adds_up_to(links, span) }
 
@@ -63,15 +63,15 @@ pub fn total(links: [Link]) -> Span? {
     // The largest has every link at its largest.
     invariant largest == largest_sum(links[..at])
 
-    span = link.contribution()
-    nominal += span.nominal.units
-    smallest += span.smallest.units
-    largest += span.largest.units
+    span = link.exact_contribution()
+    nominal += span.nominal.halves
+    smallest += span.smallest.halves
+    largest += span.largest.halves
   }
 
-  Span {
-    nominal: try lengths.from_picometres(nominal),
-    smallest: try lengths.from_picometres(smallest),
-    largest: try lengths.from_picometres(largest),
+  ExactSpan {
+    nominal: try lengths.from_halves(nominal),
+    smallest: try lengths.from_halves(smallest),
+    largest: try lengths.from_halves(largest),
   }
 }

@@ -1,5 +1,5 @@
 // Dimensions, and what each contributes when a chain follows it.
-import ./lengths { Length }
+import ./lengths { ExactLength, Length }
 
 // A distance along the axis: what's intended, and the least and most that it may really be. The
 // nominal value can be outside the limits, as it is for a shaft that's always made undersize.
@@ -30,8 +30,41 @@ pub fn Span.toleranced(nominal: Length, over: Length, under: Length) -> Span fai
 
 fn sum(a: Length, b: Length) -> Length? { Length.of(try a.checked_add(b)) }
 
+// A span as it's worked out.
+pub data ExactSpan { nominal: ExactLength, smallest: ExactLength, largest: ExactLength }
+  where smallest.halves <= largest.halves
+
+pub fn Span.exact(self) -> ExactSpan {
+  ExactSpan {
+    nominal: lengths.exact(@nominal),
+    smallest: lengths.exact(@smallest),
+    largest: lengths.exact(@largest),
+  }
+}
+
+// Rounds to whole picometres: the limits outward, and the nominal value toward zero.
+pub fn ExactSpan.rounded(self) -> Span {
+  claim @smallest.halves - 1 <= 2 * result.smallest.units <= @smallest.halves
+  claim @largest.halves <= 2 * result.largest.units <= @largest.halves + 1
+  claim result.nominal.units == @nominal.halves / 2
+
+  Span {
+    nominal: @nominal.to_length(:down),
+    smallest: @smallest.to_length(:floor),
+    largest: @largest.to_length(:ceiling),
+  }
+}
+
+// Says whether `rounded` loses nothing.
+pub fn ExactSpan.is_whole(self) -> Bool {
+  @nominal.is_whole() and @smallest.is_whole() and @largest.is_whole()
+}
+
 // Says that the feature `to` lies `span` further along the axis than the feature `from`.
 pub data Dimension { name: Text, from: Text, to: Text, span: Span }
+
+// How much further along the axis `to` lies than `from`.
+pub fn Dimension.distance(self) -> ExactSpan { @span.exact() }
 
 pub type Direction = forward | backward
 
@@ -62,19 +95,35 @@ pub fn Link.reversed(self) -> Link {
 }
 
 // What the link adds to its chain.
-pub fn Link.contribution(self) -> Span {
-  claim if @direction is :forward { result == @dimension.span }
+pub fn Link.exact_contribution(self) -> ExactSpan {
+  claim if @direction is :forward { result == @dimension.distance() }
 
   // Following a dimension backward negates it and swaps its limits.
+  claim if @direction is :backward {
+    result.nominal.halves == -@dimension.distance().nominal.halves
+      and result.smallest.halves == -@dimension.distance().largest.halves
+      and result.largest.halves == -@dimension.distance().smallest.halves
+  }
+
+  span = @dimension.distance()
+  match @direction {
+    :forward => span
+    :backward => ExactSpan {
+      nominal: span.nominal.negated(),
+      smallest: span.largest.negated(),
+      largest: span.smallest.negated(),
+    }
+  }
+}
+
+// The same, rounded outward to whole picometres.
+pub fn Link.contribution(self) -> Span {
+  claim if @direction is :forward { result == @dimension.span }
   claim if @direction is :backward {
     result.nominal == -@dimension.span.nominal
       and result.smallest == -@dimension.span.largest
       and result.largest == -@dimension.span.smallest
   }
 
-  span = @dimension.span
-  match @direction {
-    :forward => span
-    :backward => Span { nominal: -span.nominal, smallest: -span.largest, largest: -span.smallest }
-  }
+  @exact_contribution().rounded()
 }

@@ -20,3 +20,19 @@ test "limits that cross or don't fit are refused" {
   expect Span.toleranced(9_000_000_000, over: 0.000000001, under: 0) fails :too_long
   expect Span.toleranced(-9_000_000_000, over: 0, under: 9_000_000_000) fails :too_long
 }
+
+test "a span that ends in half a picometre is rounded outward" {
+  half = ExactLength { halves: each(3, -3) }
+  span = ExactSpan { nominal: half, smallest: half, largest: half }
+  expect not span.is_whole()
+  expect span.rounded()
+    == if half.halves > 0 {
+      Span { nominal: 0.000000001, smallest: 0.000000001, largest: 0.000000002 }
+    } else {
+      Span { nominal: -0.000000001, smallest: -0.000000002, largest: -0.000000001 }
+    }
+}
+
+test "a span of whole picometres isn't changed by rounding" (span: Span) {
+  expect span.exact().is_whole() and span.exact().rounded() == span
+}

@@ -1,11 +1,14 @@
 // The worst-case gap between two features of a drawing.
 import ./chains { adds_up_to, is_chain, is_walk, total_fits }
-import ./dimensions { Link, Span }
+import ./dimensions { ExactSpan, Link, Span }
 import ./drawings { Drawing }
 
 // `span` is how much further along the axis `to` lies than `from`, so a negative value is an
-// overlap. `links` is the chain that leads from the one to the other.
-pub data Gap { from: Text, to: Text, links: List<Link>, span: Span }
+// overlap. `links` is the chain that leads from the one to the other. If a value ends in half a
+// picometre, `span` is rounded outward, and `unrounded` has the exact values.
+pub data Gap { from: Text, to: Text, links: List<Link>, span: Span, unrounded: ExactSpan? = none }
+
+pub fn Gap.exact_span(self) -> ExactSpan { @unrounded else @span.exact() }
 
 // Why a question has no answer.
 pub type NoGap = unknown_feature(Text) | unconnected(from: Text, to: Text) | too_long
@@ -29,7 +32,8 @@ pub fn gap(drawing: Drawing, from: Str, to: Str) -> Gap {
     result.from == from
       and result.to == to
       and is_chain(dimensions, result.links, from, to)
-      and adds_up_to(result.links, result.span)
+      and adds_up_to(result.links, result.exact_span())
+      and result.span == result.exact_span().rounded()
   }
 
   // An answer is only withheld for the reason that's given.
@@ -52,7 +56,13 @@ pub fn gap(drawing: Drawing, from: Str, to: Str) -> Gap {
 
   links = drawing.forest.chain(from, to) else fail NoGap.unconnected(from, to)
   span = chains.total(links) else fail NoGap.too_long
-  Gap { from, to, links, span }
+  Gap {
+    from,
+    to,
+    links,
+    span: span.rounded(),
+    unrounded: if span.is_whole() { none } else { span },
+  }
 }
 
 internal proof fn walk_keeps_its_datum(drawing: Drawing, links: [Link], from: Str, to: Str) {
@@ -73,11 +83,12 @@ pub table Fit     | can_overlap: Bool {
 
 // Judges the exact limits, so it doesn't depend on how they're rounded for display.
 pub fn Gap.fit(self) -> Fit {
-  claim result.can_overlap == (@span.smallest < 0)
-  claim (result is :always_clear) == (@span.smallest > 0)
-  claim (result is :always_overlaps) == (@span.largest < 0)
+  claim result.can_overlap == (@exact_span().smallest.halves < 0)
+  claim (result is :always_clear) == (@exact_span().smallest.halves > 0)
+  claim (result is :always_overlaps) == (@exact_span().largest.halves < 0)
 
-  if @span.smallest > 0 { return :always_clear }
-  if @span.smallest == 0 { return :may_touch }
-  if @span.largest >= 0 { :may_overlap } else { :always_overlaps }
+  span = @exact_span()
+  if span.smallest.halves > 0 { return :always_clear }
+  if span.smallest.halves == 0 { return :may_touch }
+  if span.largest.halves >= 0 { :may_overlap } else { :always_overlaps }
 }

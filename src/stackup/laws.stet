@@ -1,35 +1,38 @@
 // What answers mean for real parts. These are only proofs, and none of this is built.
 import ./chains { has_no_repeats, is_chain, is_walk, largest_sum, smallest_sum }
 import ./checks
-import ./dimensions { Dimension, Direction, Link, Span }
+import ./dimensions { Dimension, Direction, ExactSpan, Link }
 import ./drawings { Drawing, chain_for, is_valid_in }
 import ./forests { Forest }
 import ./gaps
 import ./requirements { Requirement }
 import ./solutions { accepts }
 
-// A part as it was made: where each feature really is.
+// A part as it was made: where each feature really is, in half-picometres.
 pub spec data Part { positions: SpecMap<Text, Position> }
-pub spec data Position { picometres: Int }
+pub spec data Position { halves: Int }
 
-pub spec fn Part.position(self, feature: Str) -> Int { @positions.get(feature)?.picometres else 0 }
+pub spec fn Part.position(self, feature: Str) -> Int { @positions.get(feature)?.halves else 0 }
 
 pub spec fn Part.distance(self, from: Str, to: Str) -> Int { @position(to) - @position(from) }
 
 pub spec fn Part.meets(self, dimensions: [Dimension]) -> Bool {
   every dimension in dimensions {
-    is_within(@distance(dimension.from, dimension.to), dimension.span)
+    is_within(@distance(dimension.from, dimension.to), dimension.distance())
   }
 }
 
-pub spec fn is_within(picometres: Int, span: Span) -> Bool {
-  span.smallest.units <= picometres <= span.largest.units
+pub spec fn is_within(halves: Int, span: ExactSpan) -> Bool {
+  span.smallest.halves <= halves <= span.largest.halves
 }
 
 // No part that's made within its tolerances has a gap outside the limits that are given.
 pub proof fn every_good_part_is_covered(drawing: Drawing, from: Str, to: Str, made: Part) {
   require made.meets(drawing.forest.dimensions)
-  claim if gaps.gap(drawing, from, to) returns gap { is_within(made.distance(from, to), gap.span) }
+  claim if gaps.gap(drawing, from, to) returns gap {
+    is_within(made.distance(from, to), gap.exact_span())
+      and is_within(made.distance(from, to), gap.span.exact())
+  }
 
   if gaps.gap(drawing, from, to) returns gap {
     walk_is_covered(drawing.forest.dimensions, gap.links, from, to, made)
@@ -173,13 +176,15 @@ spec fn ends_down(forest: Forest, links: [Link]) -> Bool {
 pub proof fn each_limit_is_reached(drawing: Drawing, from: Str, to: Str) {
   claim if gaps.gap(drawing, from, to) returns gap {
     any made: Part {
-      made.meets(drawing.forest.dimensions) and made.distance(from, to) == gap.span.smallest.units
+      made.meets(drawing.forest.dimensions)
+        and made.distance(from, to) == gap.exact_span().smallest.halves
     }
   }
 
   claim if gaps.gap(drawing, from, to) returns gap {
     any made: Part {
-      made.meets(drawing.forest.dimensions) and made.distance(from, to) == gap.span.largest.units
+      made.meets(drawing.forest.dimensions)
+        and made.distance(from, to) == gap.exact_span().largest.halves
     }
   }
 
@@ -195,7 +200,11 @@ spec data WorstCase { links: List<Link>, stretched: Direction }
 
 spec fn WorstCase.length(self, dimension: Dimension) -> Int {
   is_stretched = @links.has(Link { dimension, direction: @stretched })
-  if is_stretched { dimension.span.largest.units } else { dimension.span.smallest.units }
+  if is_stretched {
+    dimension.distance().largest.halves
+  } else {
+    dimension.distance().smallest.halves
+  }
 }
 
 spec fn WorstCase.travel(self, link: Link) -> Int {
@@ -211,12 +220,10 @@ spec fn WorstCase.position(self, forest: Forest, feature: Str) -> Int {
 }
 
 spec fn WorstCase.place(self, forest: Forest, features: [Text]) -> SpecMap<Text, Position> {
-  claim every feature in features {
-    result.get(feature)?.picometres == @position(forest, feature)
-  }
+  claim every feature in features { result.get(feature)?.halves == @position(forest, feature) }
 
   last = features.last() else return SpecMap<Text, Position>()
-  position = Position { picometres: @position(forest, last) }
+  position = Position { halves: @position(forest, last) }
   @place(forest, features[..features.size - 1]).with_entry(last, position)
 }
 
@@ -341,7 +348,7 @@ proof fn nothing_holds_a_loose_gap(drawing: Drawing, requirement: Requirement) {
   placing_makes_the_worst_case(drawing, worst, good)
 
   // No limit is as far out as this.
-  beyond = if requirement.max is none { -(10.power(19)) } else { 10.power(19) }
+  beyond = if requirement.max is none { -(10.power(20)) } else { 10.power(20) }
   bad = good.slide(forest, forest.locations.keys(), to, beyond - good.distance(from, to))
   prove every dimension in forest.dimensions {
     bad.distance(dimension.from, dimension.to) == good.distance(dimension.from, dimension.to)
@@ -361,9 +368,9 @@ spec fn Part.slide(self, forest: Forest, features: [Text], moved: Str, shift: In
   }
 
   last = features.last() else return self
-  picometres = @position(last) + if forest.share_a_datum(last, moved) { shift } else { 0 }
+  halves = @position(last) + if forest.share_a_datum(last, moved) { shift } else { 0 }
   rest = @slide(forest, features[..features.size - 1], moved, shift)
-  Part { positions: rest.positions.with_entry(last, Position { picometres }) }
+  Part { positions: rest.positions.with_entry(last, Position { halves }) }
 }
 
 // Drawings that differ only in their requirements have the same gaps.
@@ -418,7 +425,7 @@ pub proof fn bounds_hold_just_the_lengths_that_work(
   }
 
   prove every requirement in drawing.requirements {
-    accepts(drawing.forest, requirement, resize.before, length)
+    accepts(drawing.forest, requirement, resize.before, 2 * length)
       == (not depends_on(requirement, resize.before, drawing)
         or always_holds(requirement, resized.forest.dimensions))
   } by {
@@ -470,8 +477,8 @@ proof fn a_chain_stays_a_chain(
 
 proof fn the_sums_shift(drawing: Drawing, resize: Resize, resized: Drawing, links: [Link]) {
   spec shift = match links.first_where(it => it.dimension == resize.before)?.direction {
-    some(:forward) => resize.change()
-    some(:backward) => -resize.change()
+    some(:forward) => 2 * resize.change()
+    some(:backward) => -2 * resize.change()
     none => 0
   }
 

@@ -81,6 +81,11 @@ pub spec fn halves_fit(halves: Int) -> Bool {
   -18_000_000_000_000_000_000 <= halves <= 18_000_000_000_000_000_000
 }
 
+pub fn ExactLength.negated(self) -> ExactLength { ExactLength { halves: -@halves } }
+
+// Says whether it's a whole number of picometres.
+pub fn ExactLength.is_whole(self) -> Bool { @halves % 2 == 0 }
+
 // Rounds to a whole number of picometres.
 pub fn ExactLength.to_length(self, rounding: Round) -> Length {
   picometres = @halves.div_round(2, rounding) else panic("2 isn't zero")

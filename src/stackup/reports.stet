@@ -1,10 +1,10 @@
 // Lays answers out for a person to read.
 import printf
 import unicode
-import ./checks { Finding }
-import ./dimensions { Span }
+import ./checks { Finding, Measurement }
+import ./dimensions { ExactSpan }
 import ./gaps { Fit, Gap }
-import ./lengths { Figure, Length, Scale, digits_of, exact, is_numeral }
+import ./lengths { Figure, Scale, digits_of, is_numeral }
 import ./solutions { Bound, Outcome, Solution }
 
 // Returns a table with a row for each link and one for the total, and then says whether it fits.
@@ -17,16 +17,17 @@ pub fn report(gap: Gap, scale: Scale) -> Text {
   ]
   for link in gap.links {
     labels: List<Text> = [link.dimension.name, link.direction.name, link.from(), link.to()]
-    rows.push(labels + cells(link.contribution(), scale))
+    rows.push(labels + cells(link.exact_contribution(), scale))
   }
 
   total: List<Text> = ["total", "", gap.from, gap.to]
-  rows.push(total + cells(gap.span, scale))
+  rows.push(total + cells(gap.exact_span(), scale))
 
   heading = printf.replace_control_chars("Gap from {gap.from} to {gap.to}, in {scale.unit.plural}")
   grid = unicode.format_table(rows, [:left, :left, :left, :left, :right, :right, :right])
   var text = "{heading}\n\n{grid}\n{verdict(gap.fit())}\n"
-  if is_rounded(gap.span, scale) or gap.links.any(link => is_rounded(link.contribution(), scale)) {
+  if is_rounded(gap.exact_span(), scale)
+      or gap.links.any(link => is_rounded(link.exact_contribution(), scale)) {
     text.add("Limits are rounded outward. The total and the verdict come from the exact values.\n")
   }
 
@@ -36,40 +37,40 @@ pub fn report(gap: Gap, scale: Scale) -> Text {
 // A span as it's shown.
 pub data Figures { nominal: Figure, smallest: Figure, largest: Figure }
 
-pub fn figures(span: Span, scale: Scale) -> Figures {
+pub fn figures(span: ExactSpan, scale: Scale) -> Figures {
   // The limits that are shown enclose the real ones, and an overlap is never rounded away.
   claim result.smallest.places == scale.places and result.largest.places == scale.places
-  claim scale.excess(result.smallest.digits, exact(span.smallest)) <= 0
-  claim scale.excess(result.largest.digits, exact(span.largest)) >= 0
-  claim (result.smallest.digits < 0) == (span.smallest < 0)
+  claim scale.excess(result.smallest.digits, span.smallest) <= 0
+  claim scale.excess(result.largest.digits, span.largest) >= 0
+  claim (result.smallest.digits < 0) == (span.smallest.halves < 0)
 
   Figures {
-    nominal: scale.round_to_nearest(span.nominal),
-    smallest: scale.round_down(span.smallest),
-    largest: scale.round_up(span.largest),
+    nominal: span.nominal.round_to_nearest(scale),
+    smallest: span.smallest.round_down(scale),
+    largest: span.largest.round_up(scale),
   }
 }
 
 // Returns a row's nominal, smallest and largest values, as they're printed.
-fn cells(span: Span, scale: Scale) -> List<Text> {
+fn cells(span: ExactSpan, scale: Scale) -> List<Text> {
   spec places = scale.places
 
   claim result.size == 3 and every cell in result { is_numeral(cell.bytes, places) }
 
   // Read back as numbers, the limits enclose the real ones, and an overlap keeps its minus sign.
-  claim scale.is_rounded_down(digits_of(result[1].bytes, places), exact(span.smallest))
-  claim scale.is_rounded_up(digits_of(result[2].bytes, places), exact(span.largest))
-  claim result[1].starts_with("-") == (span.smallest < 0)
-  claim scale.is_nearest(digits_of(result[0].bytes, places), exact(span.nominal))
+  claim scale.is_rounded_down(digits_of(result[1].bytes, places), span.smallest)
+  claim scale.is_rounded_up(digits_of(result[2].bytes, places), span.largest)
+  claim result[1].starts_with("-") == (span.smallest.halves < 0)
+  claim scale.is_nearest(digits_of(result[0].bytes, places), span.nominal)
 
   shown = figures(span, scale)
   ["{shown.nominal}", "{shown.smallest}", "{shown.largest}"]
 }
 
-fn is_rounded(span: Span, scale: Scale) -> Bool {
-  not (scale.is_exact(span.nominal)
-    and scale.is_exact(span.smallest)
-    and scale.is_exact(span.largest))
+fn is_rounded(span: ExactSpan, scale: Scale) -> Bool {
+  span.nominal.needs_rounding(scale)
+    or span.smallest.needs_rounding(scale)
+    or span.largest.needs_rounding(scale)
 }
 
 table verdict(fit: Fit) -> Str {
@@ -89,16 +90,11 @@ pub fn report_findings(findings: [Finding], scale: Scale) -> Text {
 
 fn finding_line(finding: Finding, scale: Scale) -> Text {
   name = printf.replace_control_chars(finding.requirement)
-  match finding.verdict {
-    :met(gap, margin) => "{name}: met, {measurements(gap, margin, scale)}\n"
-    :not_met(gap, margin) => "{name}: FAILS, {measurements(gap, margin, scale)}\n"
-    :unconnected => "{name}: UNCONNECTED\n"
-  }
-}
-
-fn measurements(gap: Span, margin: Length, scale: Scale) -> Text {
+  Measurement { gap, margin } = finding.measurement() else return "{name}: UNCONNECTED\n"
+  word = if finding.verdict is :met(_, _) { "met" } else { "FAILS" }
   shown = figures(gap, scale)
-  "{shown.smallest} to {shown.largest} {scale.unit.symbol}, margin {scale.round_down(margin)}"
+  limits = "{shown.smallest} to {shown.largest} {scale.unit.symbol}"
+  "{name}: {word}, {limits}, margin {margin.round_down(scale)}\n"
 }
 
 // Returns a line for each bound, and then says if they leave no length to choose.
@@ -125,16 +121,16 @@ pub fn report_solution(solution: Solution, scale: Scale) -> Text {
 // Bounds are rounded inward, so that no length that's offered is outside them.
 fn least_figure(bound: Bound, scale: Scale) -> Text {
   claim is_numeral(result.bytes, scale.places)
-  claim scale.is_rounded_up(digits_of(result.bytes, scale.places), exact(bound.length))
+  claim scale.is_rounded_up(digits_of(result.bytes, scale.places), bound.exact_length())
 
-  "{scale.round_up(bound.length)}"
+  "{bound.exact_length().round_up(scale)}"
 }
 
 fn most_figure(bound: Bound, scale: Scale) -> Text {
   claim is_numeral(result.bytes, scale.places)
-  claim scale.is_rounded_down(digits_of(result.bytes, scale.places), exact(bound.length))
+  claim scale.is_rounded_down(digits_of(result.bytes, scale.places), bound.exact_length())
 
-  "{scale.round_down(bound.length)}"
+  "{bound.exact_length().round_down(scale)}"
 }
 
 fn unit_and_reason(bound: Bound, scale: Scale) -> Text {

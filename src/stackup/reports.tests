@@ -1,4 +1,5 @@
 import ./checks { Verdict }
+import ./dimensions { Span }
 import ./lengths { Length, Millimetres, Places, Unit }
 import ./sheets { Sheet }
 
@@ -147,7 +148,7 @@ fn read_back(line: Str, row: Row, scale: Scale) -> Bool {
 }
 
 test "any length reads back from its figures, in every unit and at every place" (length: Length) {
-  span = Span { nominal: length, smallest: length, largest: length }
+  span = Span { nominal: length, smallest: length, largest: length }.exact()
   row = Row { labels: "", nominal: length.units, smallest: length.units, largest: length.units }
   for unit in Unit.all {
     for places in 0..=12 {

@@ -1,6 +1,6 @@
 // What a designer requires of a gap.
-import ./dimensions { Span }
-import ./lengths { Length }
+import ./dimensions { ExactSpan }
+import ./lengths { Length, exact }
 
 // Says that the gap from the feature `from` to the feature `to` must be at least `min` and at most
 // `max`. It locates nothing.
@@ -11,10 +11,8 @@ pub spec fn Requirement.has_valid_limits(self) -> Bool {
   @min is not none or @max is not none
 }
 
-// Says whether one part's gap satisfies the requirement.
-pub spec fn Requirement.allows(self, picometres: Int) -> Bool {
-  @allows_all(picometres, picometres)
-}
+// Says whether one part's gap satisfies the requirement. The numbers here are half-picometres.
+pub spec fn Requirement.allows(self, halves: Int) -> Bool { @allows_all(halves, halves) }
 
 // The margin is the most by which the gap could be widened on both sides, and still be allowed.
 pub spec fn Requirement.has_margin(self, smallest: Int, largest: Int, margin: Int) -> Bool {
@@ -23,19 +21,19 @@ pub spec fn Requirement.has_margin(self, smallest: Int, largest: Int, margin: In
 }
 
 pub spec fn Requirement.allows_all(self, smallest: Int, largest: Int) -> Bool {
-  (@min is not some(least) or least.units <= smallest)
-    and (@max is not some(most) or largest <= most.units)
+  (@min is not some(least) or 2 * least.units <= smallest)
+    and (@max is not some(most) or largest <= 2 * most.units)
 }
 
-// Returns how many picometres the gap could shrink by and still meet `min`, which is negative if
-// it's already too small. That may be more than a Length holds.
-internal fn Requirement.room_to_shrink(self, gap: Span) -> i128? {
-  i128(gap.smallest.units) - (try @min).units
+// Returns how many half-picometres the gap could shrink by and still meet `min`, which is negative
+// if it's already too small. That may be more than a Length holds.
+internal fn Requirement.room_to_shrink(self, gap: ExactSpan) -> i128? {
+  gap.smallest.halves - exact(try @min).halves
 }
 
 // The same, for growing and still meeting `max`.
-internal fn Requirement.room_to_grow(self, gap: Span) -> i128? {
-  i128((try @max).units) - gap.largest.units
+internal fn Requirement.room_to_grow(self, gap: ExactSpan) -> i128? {
+  exact(try @max).halves - gap.largest.halves
 }
 
 // Why a drawing doesn't take a requirement.

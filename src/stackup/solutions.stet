@@ -3,15 +3,18 @@ import ./chains { largest_sum, smallest_sum }
 import ./dimensions { Dimension }
 import ./drawings { Drawing, chain_for, is_valid_in }
 import ./forests { Forest }
-import ./lengths { Length, Scale, exact }
+import ./lengths { ExactLength, Length, Scale, exact }
 import ./requirements { Requirement, TooLong }
 
 // Limits on a dimension's intended length. They cross if no length works, and there are none if no
 // requirement depends on it.
 pub data Solution { dimension: Text, least: Bound?, most: Bound? }
 
-// `requirement` is the first that sets this bound.
-pub data Bound { length: Length, requirement: Text }
+// `requirement` is the first that sets this bound. If it ends in half a picometre, `length` is
+// rounded inward, and `unrounded` has the exact value.
+pub data Bound { length: Length, requirement: Text, unrounded: ExactLength? = none }
+
+pub fn Bound.exact_length(self) -> ExactLength { @unrounded else exact(@length) }
 
 pub data UnknownDimension { name: Text }
 
@@ -25,6 +28,12 @@ pub spec fn Solution.allows(self, length: Int) -> Bool {
     and (@most is not some(most) or length <= most.length.units)
 }
 
+// The same for the exact bounds, and a length in half-picometres.
+pub spec fn Solution.allows_exactly(self, length: Int) -> Bool {
+  (@least is not some(least) or least.exact_length().halves <= length)
+    and (@most is not some(most) or length <= most.exact_length().halves)
+}
+
 pub fn solve(drawing: Drawing, name: Str) -> Solution fails UnknownDimension | TooLong {
   spec dimensions = drawing.forest.dimensions
 
@@ -35,8 +44,14 @@ pub fn solve(drawing: Drawing, name: Str) -> Solution fails UnknownDimension | T
   // laws.stet shows from this what the bounds mean for real parts.
   claim if succeeds and dimensions.first_where(it => it.name == name) is some(solved) {
     every length: Int {
-      result.allows(length) == all_accept(drawing.forest, drawing.requirements, solved, length)
+      result.allows_exactly(length)
+        == all_accept(drawing.forest, drawing.requirements, solved, length)
     }
+  }
+
+  // Rounding the bounds to whole picometres neither offers nor withholds any Length.
+  claim if succeeds {
+    every length: Int { result.allows(length) == result.allows_exactly(2 * length) }
   }
 
   dimension = drawing.dimensions().first_where(it => it.name == name)
@@ -45,21 +60,21 @@ pub fn solve(drawing: Drawing, name: Str) -> Solution fails UnknownDimension | T
   var least: Candidate? = none, most: Candidate? = none
   for at, requirement in drawing.requirements {
     invariant every length: Int {
-      is_between(least?.picometres, length, most?.picometres)
+      is_between(least?.halves, length, most?.halves)
         == all_accept(drawing.forest, drawing.requirements[..at], dimension, length)
     }
 
     (low, high) = allowed_lengths(drawing, requirement, dimension)
-    if low is some(picometres) and (least is not some(best) or picometres > best.picometres) {
-      least = Candidate { picometres, requirement: requirement.name }
+    if low is some(halves) and (least is not some(best) or halves > best.halves) {
+      least = Candidate { halves, requirement: requirement.name }
     }
 
-    if high is some(picometres) and (most is not some(best) or picometres < best.picometres) {
-      most = Candidate { picometres, requirement: requirement.name }
+    if high is some(halves) and (most is not some(best) or halves < best.halves) {
+      most = Candidate { halves, requirement: requirement.name }
     }
   }
 
-  Solution { dimension: name, least: to_bound(least), most: to_bound(most) }
+  Solution { dimension: name, least: to_bound(least, :ceiling), most: to_bound(most, :floor) }
 }
 
 pub spec fn all_accept(
@@ -71,7 +86,8 @@ pub spec fn all_accept(
   every requirement in requirements { accepts(forest, requirement, dimension, length) }
 }
 
-// The requirement doesn't depend on the dimension, or would be met if that had this length.
+// The requirement doesn't depend on the dimension, or would be met if that had this length,
+// which is in half-picometres.
 pub spec fn accepts(
   forest: Forest,
   requirement: Requirement,
@@ -80,7 +96,7 @@ pub spec fn accepts(
 ) -> Bool {
   links = chain_for(forest, requirement) else return true
   link = links.first_where(it => it.dimension == dimension) else return true
-  change = length - dimension.span.nominal.units
+  change = length - 2 * dimension.span.nominal.units
   shift = if link.direction is :forward { change } else { -change }
   requirement.allows_all(smallest_sum(links) + shift, largest_sum(links) + shift)
 }
@@ -90,15 +106,16 @@ spec fn is_between(low: i128?, length: Int, high: i128?) -> Bool {
 }
 
 // The tightest bound so far. It needn't fit in a Length, since a tighter one may follow.
-type Candidate { picometres: i128, requirement: Text }
+type Candidate { halves: i128, requirement: Text }
 
-fn to_bound(tightest: Candidate?) -> Bound? {
-  Candidate { picometres, requirement } = try tightest
-  length = lengths.from_picometres(picometres) else fail TooLong { requirement, quantity: :bound }
-  Bound { length, requirement }
+fn to_bound(tightest: Candidate?, inward: Round) -> Bound? {
+  Candidate { halves, requirement } = try tightest
+  length = lengths.from_halves(halves) else fail TooLong { requirement, quantity: :bound }
+  unrounded: ExactLength? = if length.is_whole() { none } else { length }
+  Bound { length: length.to_length(inward), requirement, unrounded }
 }
 
-// Returns the least and most that one requirement allows the dimension to be, in picometres.
+// Returns the least and most that one requirement allows the dimension to be, in half-picometres.
 fn allowed_lengths(
   drawing: Drawing,
   requirement: Requirement,
@@ -122,7 +139,7 @@ fn allowed_lengths(
     :backward => (requirement.room_to_grow(gap), requirement.room_to_shrink(gap))
   }
 
-  nominal = i128(dimension.span.nominal.units)
+  nominal = exact(dimension.span.nominal).halves
   (shorter.map(room => nominal - room), longer.map(room => nominal + room))
 }
 
@@ -130,30 +147,27 @@ pub type Outcome = works | too_few_places | no_length_works
 
 // Says whether the bounds leave a length that can be written at this scale.
 pub fn Solution.outcome(self, scale: Scale) -> Outcome {
+  spec low = @least?.exact_length()
+  spec high = @most?.exact_length()
+
   claim (result is :no_length_works)
-    == (@least is some(low) and @most is some(high) and low.length > high.length)
+    == (low is some(least) and high is some(most) and least.halves > most.halves)
 
   // Either both rounded bounds are within the exact ones, or no figure of this scale is.
-  claim if @least is some(low) and @most is some(high) {
+  claim if low is some(least) and high is some(most) {
     if result is :works {
-      scale.is_between(exact(low.length), scale.round_up(low.length).digits, exact(high.length))
-        and scale.is_between(
-          exact(low.length),
-          scale.round_down(high.length).digits,
-          exact(high.length),
-        )
+      scale.is_between(least, least.round_up(scale).digits, most)
+        and scale.is_between(least, most.round_down(scale).digits, most)
     } else {
-      every digits: Int {
-        not scale.is_between(exact(low.length), digits, exact(high.length))
-      }
+      every digits: Int { not scale.is_between(least, digits, most) }
     }
   } else {
     result is :works
   }
 
-  least = @least?.length else return :works
-  most = @most?.length else return :works
-  if least > most { return :no_length_works }
-  if scale.round_up(least).digits > scale.round_down(most).digits { return :too_few_places }
+  least = @least?.exact_length() else return :works
+  most = @most?.exact_length() else return :works
+  if least.halves > most.halves { return :no_length_works }
+  if least.round_up(scale).digits > most.round_down(scale).digits { return :too_few_places }
   :works
 }

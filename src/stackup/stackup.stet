@@ -32,12 +32,14 @@ pub type Sheet = sheets.Sheet
 pub type Requirement = requirements.Requirement
 pub type Finding = checks.Finding
 pub type Verdict = checks.Verdict
+pub type Measurement = checks.Measurement
 pub type Solution = solutions.Solution
 pub type Bound = solutions.Bound
 pub type Outcome = solutions.Outcome
 
 // An answer, and how to show it.
 pub type Gap = gaps.Gap
+pub type ExactSpan = dimensions.ExactSpan
 pub type Link = dimensions.Link
 pub type Direction = dimensions.Direction
 pub type Fit = gaps.Fit
