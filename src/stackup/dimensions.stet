@@ -60,11 +60,26 @@ pub fn ExactSpan.is_whole(self) -> Bool {
   @nominal.is_whole() and @smallest.is_whole() and @largest.is_whole()
 }
 
-// Says that the feature `to` lies `span` further along the axis than the feature `from`.
-pub data Dimension { name: Text, from: Text, to: Text, span: Span }
+// Says that the feature `to` lies `span` further along the axis than the feature `from`. With
+// `is_half`, `span` is a whole diameter, and `to` lies half of that further along.
+pub data Dimension { name: Text, from: Text, to: Text, span: Span, is_half: Bool = false }
 
 // How much further along the axis `to` lies than `from`.
-pub fn Dimension.distance(self) -> ExactSpan { @span.exact() }
+pub fn Dimension.distance(self) -> ExactSpan {
+  spec count = if @is_half { 2 } else { 1 }
+
+  // The span is the distance, or is exactly twice it.
+  claim count * result.nominal.halves == 2 * @span.nominal.units
+  claim count * result.smallest.halves == 2 * @span.smallest.units
+  claim count * result.largest.halves == 2 * @span.largest.units
+
+  if not @is_half { return @span.exact() }
+  ExactSpan {
+    nominal: lengths.half_of(@span.nominal),
+    smallest: lengths.half_of(@span.smallest),
+    largest: lengths.half_of(@span.largest),
+  }
+}
 
 pub type Direction = forward | backward
 
@@ -118,8 +133,9 @@ pub fn Link.exact_contribution(self) -> ExactSpan {
 
 // The same, rounded outward to whole picometres.
 pub fn Link.contribution(self) -> Span {
-  claim if @direction is :forward { result == @dimension.span }
-  claim if @direction is :backward {
+  claim result == @exact_contribution().rounded()
+  claim if not @dimension.is_half and @direction is :forward { result == @dimension.span }
+  claim if not @dimension.is_half and @direction is :backward {
     result.nominal == -@dimension.span.nominal
       and result.smallest == -@dimension.span.largest
       and result.largest == -@dimension.span.smallest

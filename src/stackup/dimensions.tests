@@ -36,3 +36,13 @@ test "a span that ends in half a picometre is rounded outward" {
 test "a span of whole picometres isn't changed by rounding" (span: Span) {
   expect span.exact().is_whole() and span.exact().rounded() == span
 }
+
+test "a half dimension contributes half of its length and of each limit" {
+  span = Span.toleranced(20, over: 0.021, under: 0.000000001)
+  dimension = Dimension { name: "bore", from: "axis", to: "wall", span, is_half: true }
+  link = Link { dimension, direction: :forward }
+  expect link.exact_contribution().smallest.halves == 19_999_999_999
+  expect link.contribution() == Span { nominal: 10, smallest: 9.999999999, largest: 10.0105 }
+  expect link.reversed().contribution()
+    == Span { nominal: -10, smallest: -10.0105, largest: -9.999999999 }
+}

@@ -476,9 +476,10 @@ proof fn a_chain_stays_a_chain(
 }
 
 proof fn the_sums_shift(drawing: Drawing, resize: Resize, resized: Drawing, links: [Link]) {
+  spec step = if resize.before.is_half { resize.change() } else { 2 * resize.change() }
   spec shift = match links.first_where(it => it.dimension == resize.before)?.direction {
-    some(:forward) => 2 * resize.change()
-    some(:backward) => -2 * resize.change()
+    some(:forward) => step
+    some(:backward) => -step
     none => 0
   }
 

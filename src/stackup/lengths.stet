@@ -68,6 +68,8 @@ pub data ExactLength { halves: i128 }
 
 pub fn exact(length: Length) -> ExactLength { ExactLength { halves: 2 * i128(length.units) } }
 
+pub fn half_of(length: Length) -> ExactLength { ExactLength { halves: length.units } }
+
 // Returns none if that's too long for an ExactLength.
 pub fn from_halves(halves: i128) -> ExactLength? {
   claim (result is not none) == halves_fit(halves)

@@ -16,7 +16,8 @@ pub fn report(gap: Gap, scale: Scale) -> Text {
     ["dimension", "followed", "from", "to", "nominal", "smallest", "largest"],
   ]
   for link in gap.links {
-    labels: List<Text> = [link.dimension.name, link.direction.name, link.from(), link.to()]
+    name = link.dimension.name + if link.dimension.is_half { " (half)" } else { "" }
+    labels: List<Text> = [name, link.direction.name, link.from(), link.to()]
     rows.push(labels + cells(link.exact_contribution(), scale))
   }
 

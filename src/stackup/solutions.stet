@@ -7,7 +7,7 @@ import ./lengths { ExactLength, Length, Scale, exact }
 import ./requirements { Requirement, TooLong }
 
 // Limits on a dimension's intended length. They cross if no length works, and there are none if no
-// requirement depends on it.
+// requirement depends on it. For a half dimension, they're limits on the whole diameter.
 pub data Solution { dimension: Text, least: Bound?, most: Bound? }
 
 // `requirement` is the first that sets this bound. If it ends in half a picometre, `length` is
@@ -98,7 +98,16 @@ pub spec fn accepts(
   link = links.first_where(it => it.dimension == dimension) else return true
   change = length - 2 * dimension.span.nominal.units
   shift = if link.direction is :forward { change } else { -change }
-  requirement.allows_all(smallest_sum(links) + shift, largest_sum(links) + shift)
+
+  // A diameter moves the gap half as far. Limits are whole numbers here, so rounding that outward
+  // changes no verdict.
+  (low, high) = if dimension.is_half {
+    (shift.floor_div(2), shift.ceil_div(2))
+  } else {
+    (shift, shift)
+  }
+
+  requirement.allows_all(smallest_sum(links) + low, largest_sum(links) + high)
 }
 
 spec fn is_between(low: i128?, length: Int, high: i128?) -> Bool {
@@ -140,7 +149,10 @@ fn allowed_lengths(
   }
 
   nominal = exact(dimension.span.nominal).halves
-  (shorter.map(room => nominal - room), longer.map(room => nominal + room))
+
+  // A diameter has twice the room that its half has.
+  factor = if dimension.is_half { 2 } else { 1 }
+  (shorter.map(room => nominal - factor * room), longer.map(room => nominal + factor * room))
 }
 
 pub type Outcome = works | too_few_places | no_length_works

@@ -91,7 +91,8 @@ pub fn report_findings(findings: [Finding], scale: Scale) -> Text {
 }
 
 // Returns what the named dimension's intended length may be, with its deviations and all other
-// dimensions unchanged, so that every requirement whose chain follows it is met.
+// dimensions unchanged, so that every requirement whose chain follows it is met. For a half
+// dimension, that's the whole diameter.
 pub fn solve(drawing: Drawing, name: Str) -> Solution fails UnknownDimension | TooLong {
   claim same as solutions.solve
 

@@ -35,6 +35,55 @@ test "requirements can be added, checked and solved for without a file" {
     == Solution { dimension: "pin", least: Bound { length: 9.6, requirement: "reach" }, most: none }
 }
 
+fn radius(name: Str, to: Str, diameter: Span) -> Dimension {
+  Dimension { name, from: "axis", to, span: diameter, is_half: true }
+}
+
+// A shaft in a bore, with a requirement on the film between their walls.
+fn bearing(bore: Span, shaft: Span, least: Length, most: Length) -> Drawing {
+  var drawing = Drawing.new(
+    ["axis", "outer", "inner"],
+    [radius("bore", "outer", bore), radius("shaft", "inner", shaft)],
+  )
+  film = Requirement { name: "film", from: "inner", to: "outer", min: least, max: most }
+  drawing.add_requirement(film)
+  drawing
+}
+
+test "a half dimension is halved in a gap and a finding, and solved for as a whole diameter" {
+  bore = Span.toleranced(20, over: 0.021, under: 0)
+  drawing = bearing(bore, Span.toleranced(20, over: -0.007, under: 0.02), 0.005, 0.025)
+  span = Span { nominal: 0, smallest: 0.0035, largest: 0.0205 }
+  found = gap(drawing, "inner", "outer")
+  expect found == Gap { from: "inner", to: "outer", links: found.links, span }
+  expect found.links[1].dimension.span == bore
+  expect report(found, Scale { unit: :millimetre, places: 4 })
+    .contains("\nbore (half)   forward   axis   outer   10.0000   10.0000  10.0105\n")
+  expect check(drawing) == [Finding { requirement: "film", verdict: :not_met(span, -0.0015) }]
+
+  (name, least, most) = each(("bore", 20_003, 20_009), ("shaft", 19_991, 19_997))
+  expect solve(drawing, name) == Solution {
+    dimension: name,
+    least: Bound { length: Millimetres.units(least * 1_000_000), requirement: "film" },
+    most: Bound { length: Millimetres.units(most * 1_000_000), requirement: "film" },
+  }
+}
+
+fn picometres(count: Int) -> Span { Span.toleranced(Millimetres.units(count), over: 0, under: 0) }
+
+test "half a picometre decides the fit and the verdict, and two halves make a whole" {
+  (bore, fit, halves) =
+    each((4, Fit.always_clear, 1), (3, Fit.may_touch, 0), (2, Fit.always_overlaps, -1))
+  drawing = bearing(picometres(bore), picometres(3), 0, 1)
+  found = gap(drawing, "inner", "outer")
+  expect found.fit() == fit and found.exact_span().smallest.halves == halves
+  expect (found.span.smallest < 0) == (halves < 0) and (found.span.largest > 0) == (halves > 0)
+
+  finding = check(drawing)[0]
+  expect (finding.verdict is :met(_, _)) == (halves >= 0)
+  expect finding.measurement()?.margin == ExactLength { halves }
+}
+
 // These drawings are small, so that ties and exact fits are common. Feature n is dimensioned from
 // an earlier one, unless the branches run out first.
 type Corner = Int where 0 <= it < 5
