@@ -302,3 +302,92 @@ test "solve refuses an unknown dimension, and a bound that's too long" with scen
     expect run_command("solve d.txt rim") == refusal(2, "the drawing has no dimension named 'rim'")
   })
 }
+
+const bearing = """
+  units mm
+  features axis bore_wall shaft_wall
+  dimension bore axis -> bore_wall half 20 +0.021 0
+  dimension shaft axis -> shaft_wall half 20 -0.007 -0.020
+  require film shaft_wall -> bore_wall min 0.005 max 0.025
+
+  """
+
+test "gap shows a half dimension's halved values, and marks its name" with scenarios {
+  with_tool(() => {
+    expect run_with(bearing, [], "gap d.txt shaft_wall bore_wall") == printed(0, [
+      "Gap from shaft_wall to bore_wall, in millimetres",
+      "",
+      "dimension     followed  from        to         nominal  smallest  largest",
+      "shaft (half)  backward  shaft_wall  axis       -10.000    -9.997   -9.990",
+      "bore (half)   forward   axis        bore_wall   10.000    10.000   10.011",
+      "total                   shaft_wall  bore_wall    0.000     0.003    0.021",
+      "",
+      "Always clear: there's a gap even in the worst case.",
+      "Limits are rounded outward. The total and the verdict come from the exact values.",
+    ])
+  })
+}
+
+test "check goes by the halved values, and solve gives the whole diameter" with scenarios {
+  with_tool(() => {
+    expect run_with(bearing, [], "check d.txt --places 4") == printed(1, [
+      "No feature is over-dimensioned (2 dimensions).",
+      "film: FAILS, 0.0035 to 0.0205 mm, margin -0.0015",
+    ])
+    expect run_command("solve d.txt shaft")
+      == printed(0, ["at least 19.991 mm, for film", "at most 19.997 mm, for film"])
+  })
+}
+
+const plate = """
+  units mm
+  features edge centre wall
+  dimension position edge -> centre 5 ±0.2
+  dimension hole wall -> centre half 0.38 +0.005 0 in
+  require web edge -> wall min 1
+
+  """
+
+test "a diameter may have its own unit, and be followed backward" with scenarios {
+  with_tool(() => {
+    expect run_with(plate, [], "gap d.txt edge wall") == printed(1, [
+      "Gap from edge to wall, in millimetres",
+      "",
+      "dimension    followed  from    to      nominal  smallest  largest",
+      "position     forward   edge    centre    5.000     4.800    5.200",
+      "hole (half)  backward  centre  wall     -4.826    -4.890   -4.826",
+      "total                  edge    wall      0.174    -0.090    0.374",
+      "",
+      "MAY OVERLAP: the smallest gap is negative.",
+      "Limits are rounded outward. The total and the verdict come from the exact values.",
+    ])
+    expect run_command("solve d.txt hole --unit in") == printed(0, ["at most 0.2942 in, for web"])
+  })
+}
+
+test "a feature, a dimension and a requirement may each be named half" with scenarios {
+  drawing = """
+    units mm
+    features half b c
+    dimension half half -> b half -5 ±0.3
+    dimension step b -> c 4 ±0.1
+
+    """
+  with_tool(() => {
+    expect run_with(drawing, ["half half -> c min 1 max 2"], "solve d.txt half")
+      == printed(0, ["at least -5.500 mm, for half", "at most -4.500 mm, for half"])
+    expect run_with(drawing, [], "solve d.txt half")
+      == printed(0, ["No requirement depends on half."])
+  })
+}
+
+test "a half dimension can close a loop, and half can't come before a tolerance" with scenarios {
+  with_tool(() => {
+    play = "dimension play shaft_wall -> bore_wall half 0 +0.041 +0.007\n"
+    rivals = "both by 'play' and by 'shaft' + 'bore'"
+    expect run_with(bearing + play, [], "check d.txt")
+      == refusal(3, "over-dimensioned: 'bore_wall' is located from 'shaft_wall' {rivals}")
+    expect run_with(plate.replace("half 0.38", "0.38 half"), [], "check d.txt")
+      == refusal(2, "line 4: expected a tolerance after the length, such as '+-0.1' or '+0.3 -0.1'")
+  })
+}

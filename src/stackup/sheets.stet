@@ -1,9 +1,10 @@
 // Reads a drawing from text such as this. README.md describes the format.
 //
 //     units mm
-//     features floor rim tip
+//     features floor rim tip centre
 //     dimension depth  floor -> rim  10.5 +0.2 0
 //     dimension pin    floor -> tip  0.39 ±0.005 in  # bought in
+//     dimension ball   floor -> centre  half 8 ±0.01
 //     require   recess tip -> rim   min 0.1 max 1
 import ./dimensions { Dimension, Span, ToleranceError }
 import ./drawings { Drawing, Rejection }
@@ -119,10 +120,11 @@ pub spec fn are_drawn_on(lines: [Str], dimensions: [Dimension]) -> Bool {
 
 pub spec fn is_drawn_on(line: Str, dimension: Dimension) -> Bool {
   words = line.word_list()
-  words.size >= 5
+  words.size >= 6
     and words[1] == dimension.name
     and words[2] == dimension.from
     and words[4] == dimension.to
+    and (words[5] == "half") == dimension.is_half
 }
 
 // There's a requirement for each line whose first word is "require", in the same order.
@@ -189,9 +191,12 @@ fn read_unit(symbol: Str) -> Unit {
 }
 
 fn read_dimension(words: [Str], sheet_unit: Unit) -> Dimension {
-  [name, from, "->", to, nominal, ..] = words else fail Mistake.malformed_dimension
-  (tolerance, unit) = split_off_unit(words[5..], sheet_unit)
-  Dimension { name, from, to, span: read_span(nominal, tolerance, unit) }
+  [name, from, "->", to, next, ..] = words else fail Mistake.malformed_dimension
+  is_half = next == "half"
+  size = if is_half { words[5..] } else { words[4..] }
+  nominal = size.first() else fail Mistake.malformed_dimension
+  (tolerance, unit) = split_off_unit(size[1..], sheet_unit)
+  Dimension { name, from, to, span: read_span(nominal, tolerance, unit), is_half }
 }
 
 fn read_requirement(words: [Str], sheet_unit: Unit) -> Requirement {

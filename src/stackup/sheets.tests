@@ -95,6 +95,46 @@ test "however its thousands are set apart, a size is refused or means what it do
   }
 }
 
+test "a diameter is read and checked as any other size is" {
+  size = each(
+    "20 +0.021 0",
+    "-5 ±0.3 in",
+    "0.000000001 ±0.000000003",
+    "9e9 ±0",
+    "9e9 ±1",
+    "1e10 ±0",
+    "10",
+    "10 mm",
+    "10 0.3 0.1",
+    "1 000 -0.5",
+    "10 -0.1 +0.3",
+    "1e-10 ±0",
+    "1,5 ±0",
+    "1 ±0 feet",
+  )
+  expect mistake_in_size("half {size}") == mistake_in_size(size)
+  if mistake_in_size(size) is none {
+    expect Sheet.read("{heading}dimension d a -> b half {size}").drawing.dimensions()
+      == [Dimension { name: "d", from: "a", to: "b", span: span_of(size), is_half: true }]
+  }
+}
+
+test "half is written once, in lower case, and only before a dimension's length" {
+  expect mistake_in_size(each("half", "half # 1 ±0")) == :malformed_dimension
+  expect mistake_in_size(each("half half 1 ±0", "1 half ±0", "half 1 half ±0"))
+    == :not_a_number("half")
+  expect mistake_in_size("Half 1 ±0") == :not_a_number("Half")
+  expect mistake_in_size("1 ±0 half") == :unknown_unit("half")
+  expect mistake_in_limits(each("half min 1", "min half 1", "min 1 half max 2", "min 1 max half 2"))
+    == :malformed_requirement
+}
+
+test "a name that's half doesn't halve its dimension" {
+  ends = each("half -> b", "b -> half")
+  sheet = Sheet.read("units mm\nfeatures half b\ndimension half {ends} 1 ±0")
+  expect not sheet.drawing.dimensions()[0].is_half
+}
+
 test "a size reads back as it was written" (nominal: i32, over: u32, under: u32) {
   (length, plus, minus) =
     (Millimetres.units(nominal), Millimetres.units(over), Millimetres.units(under))
@@ -120,7 +160,8 @@ const commented = """
   dimension f c -> g -2 +-1
   features c g
   dimension h i -> a 0 0 0
-  features i
+  features i j
+  dimension k j -> i half 3 ±1
   require d i -> b max 0
   """
 
