@@ -1,6 +1,6 @@
 import ./dimensions { Dimension }
 import ./lengths { Length, Millimetres }
-import ./parts { Feature, Sketch, make_part }
+import ./parts { Feature, Sketch, make_part, step_size }
 
 fn dimension(from: Str, to: Str, length: Length, over: Length, under: Length) -> Dimension {
   Dimension { name: "{from}-{to}", from, to, span: Span.toleranced(length, over, under) }
@@ -55,16 +55,25 @@ test "matches the extremes of the parts that can be made" (
   drawn: Sketches,
   from: Feature,
   to: Feature,
+  is_fine: Bool,
 ) {
+  step = step_size(is_fine)
   features = List.filled_by(6, feature => "{feature}")
   var kept = List<Sketch>(), dimensions = List<Dimension>()
   for index, sketch in drawn.filter(sketch => sketch.from != sketch.to) {
     span = Span.toleranced(
-      Millimetres(sketch.length),
-      Millimetres(sketch.over),
-      Millimetres(sketch.under),
+      Millimetres.units(sketch.length * step),
+      Millimetres.units(sketch.over * step),
+      Millimetres.units(sketch.under * step),
     )
-    added = Dimension { name: "{index}", from: "{sketch.from}", to: "{sketch.to}", span }
+    added = Dimension {
+      name: "{index}",
+      from: "{sketch.from}",
+      to: "{sketch.to}",
+      span,
+      is_half: sketch.is_half,
+    }
+
     if make_part(kept, sketch.from, 0)[sketch.to] is none {
       kept.push(sketch)
       dimensions.push(added)
@@ -81,8 +90,11 @@ test "matches the extremes of the parts that can be made" (
   }
 
   if measured.min() is some(least) and measured.max() is some(most) {
-    span = gap(drawing, "{from}", "{to}").span
-    expect span.smallest == Millimetres(least) and span.largest == Millimetres(most)
+    found = gap(drawing, "{from}", "{to}")
+    expect found.exact_span().smallest.halves == least * step
+    expect found.exact_span().largest.halves == most * step
+    expect found.span.smallest.units == (least * step).floor_div(2)
+    expect found.span.largest.units == (most * step).ceil_div(2)
   } else {
     expect gap(drawing, "{from}", "{to}") fails :unconnected(_, _)
   }

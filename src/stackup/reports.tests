@@ -160,7 +160,7 @@ test "any length reads back from its figures, in every unit and at every place" 
 }
 
 // A dimension as it's drawn, in thousandths of its unit. Its upper deviation is `lower + width`.
-data Drawn { length: i16, lower: i8, width: u8, unit: Unit?, is_backward: Bool }
+data Drawn { length: i16, lower: i8, width: u8, unit: Unit?, is_backward: Bool, is_half: Bool }
 type Chain = List<Drawn> where it.size <= 5
 
 fn thousandths(count: Int) -> Text {
@@ -176,17 +176,19 @@ fn draw(chain: Chain, sheet_unit: Unit) -> (Text, List<Row>) {
     ends = if drawn.is_backward { "{far} -> {near}" } else { "{near} -> {far}" }
     size = "{thousandths(drawn.length)} {thousandths(upper)} {thousandths(drawn.lower)}"
     own_unit = if drawn.unit is some(unit) { unit.symbol } else { "" }
-    text.add("features {far}\ndimension d{index} {ends} {size} {own_unit}\n")
+    half = if drawn.is_half { "half" } else { "" }
+    text.add("features {far}\ndimension d{index} {ends} {half} {size} {own_unit}\n")
 
-    step = picometres_in(drawn.unit else sheet_unit) / 1000
+    name = if drawn.is_half { "d{index} (half)" } else { "d{index}" }
+    step = picometres_in(drawn.unit else sheet_unit) / if drawn.is_half { 2000 } else { 1000 }
     nominal = drawn.length * step
     (least, most) = (nominal + drawn.lower * step, nominal + upper * step)
     rows.push(
       if drawn.is_backward {
-        labels = "d{index} backward {near} {far}"
+        labels = "{name} backward {near} {far}"
         Row { labels, nominal: -nominal, smallest: -most, largest: -least }
       } else {
-        Row { labels: "d{index} forward {near} {far}", nominal, smallest: least, largest: most }
+        Row { labels: "{name} forward {near} {far}", nominal, smallest: least, largest: most }
       }
     )
   }
