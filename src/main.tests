@@ -391,3 +391,65 @@ test "a half dimension can close a loop, and half can't come before a tolerance"
       == refusal(2, "line 4: expected a tolerance after the length, such as '+-0.1' or '+0.3 -0.1'")
   })
 }
+
+// The wall is a picometre and a half from the axis.
+const tiny = """
+  units mm
+  features axis wall end
+  dimension hole axis -> wall half 0.000000003 ±0
+  dimension rest wall -> end 1 ±0
+
+  """
+
+test "half of an odd number of picometres is printed exactly" with scenarios {
+  with_tool(() => {
+    expect run_with(tiny, [], "gap d.txt wall axis --places 10") == printed(1, [
+      "Gap from wall to axis, in millimetres",
+      "",
+      "dimension    followed  from  to          nominal       smallest        largest",
+      "hole (half)  backward  wall  axis  -0.0000000015  -0.0000000015  -0.0000000015",
+      "total                  wall  axis  -0.0000000015  -0.0000000015  -0.0000000015",
+      "",
+      "ALWAYS OVERLAPS: even the largest gap is negative.",
+    ])
+    expect run_command("gap d.txt wall axis --places 9").stdout.contains("rounded outward")
+
+    required = ["r axis -> wall min 0.000000002"]
+    expect run_with(tiny, required, "check d.txt --places 10") == printed(1, [
+      "No feature is over-dimensioned (2 dimensions).",
+      "r: FAILS, 0.0000000015 to 0.0000000015 mm, margin -0.0000000005",
+    ])
+  })
+}
+
+test "bounds that meet at half a picometre don't cross" with scenarios {
+  with_tool(() => {
+    expect run_with(tiny, ["r axis -> end min 1 max 1"], "solve d.txt rest --places 10")
+      == printed(0, ["at least 0.9999999985 mm, for r", "at most 0.9999999985 mm, for r"])
+    expect run_command("solve d.txt rest --places 9") == printed(1, [
+      "at least 0.999999999 mm, for r",
+      "at most 0.999999998 mm, for r",
+      "No length with so few places works.",
+    ])
+  })
+}
+
+test "the limit of 9,000 km applies to a gap's halves, and to a bound's whole diameter"
+    with scenarios {
+  far = """
+    units mm
+    features a b c d
+    dimension first a -> b half 9e9 ±0
+    dimension second b -> c half 9e9 ±0
+    dimension last c -> d half 0.000000001 ±0
+
+    """
+  with_tool(() => {
+    expect run_with(far, [], "gap d.txt a c").stdout.contains(" 9000000000.000\n")
+    expect run_command(each("gap d.txt a d", "gap d.txt d a")) == refusal(2, "the gap {too_long}")
+    expect run_with(far, ["r a -> b max 4.5e9"], "solve d.txt first")
+      == printed(0, ["at most 9000000000.000 mm, for r"])
+    expect run_with(far, ["r a -> b max 4500000000.000000001"], "solve d.txt first")
+      == refusal(2, "the bound for 'r' {too_long}")
+  })
+}

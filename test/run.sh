@@ -84,6 +84,15 @@ expect_exit 0 solve required.txt d777
 expect_line out '^at least 0\.051 mm, for r777$'
 expect_line out '^at most 0\.090 mm, for whole$'
 
+# The same chain in diameters of an odd number of picometres, whose halves add up without rounding.
+sed 's/ 0\.1 +/ half 0.200000001 +/' long.txt > halves.txt
+echo 'require whole f0 -> f100000 max 10150.0001' >> halves.txt
+expect_exit 0 gap halves.txt f0 f100000 --places 10
+expect_line out '^total .* 10000\.0000500000 +9950\.0000500000 +10150\.0000500000$'
+[ "$(grep -c ' (half)  *forward .* 0\.1015000005$' out)" = 100000 ]
+expect_exit 0 solve halves.txt d777 --places 9
+expect_line out '^at most 0\.200100001 mm, for whole$'
+
 echo 'dimension overall f0 -> f100000 10000 +300 -100' >> long.txt
 expect_exit 3 check long.txt
 expect_line err "both by 'overall' and by 'd0' \+ 'd1' .* 'd99999'$"
