@@ -54,9 +54,8 @@ pub spec fn is_right(finding: Finding, forest: Forest, requirement: Requirement)
 pub spec fn can_be_judged(forest: Forest, requirement: Requirement) -> Bool {
   links = chain_for(forest, requirement) else return true
   (smallest, largest) = (smallest_sum(links), largest_sum(links))
-  total_fits(links) and any margin: Int {
-    lengths.halves_fit(margin) and requirement.has_margin(smallest, largest, margin)
-  }
+  total_fits(links)
+    and any margin: ExactLength { requirement.has_margin(smallest, largest, margin.halves) }
 }
 
 fn judge(drawing: Drawing, requirement: Requirement) -> Finding {

@@ -133,7 +133,12 @@ pub fn Link.exact_contribution(self) -> ExactSpan {
 
 // The same, rounded outward to whole picometres.
 pub fn Link.contribution(self) -> Span {
-  claim result == @exact_contribution().rounded()
+  spec exact = @exact_contribution()
+
+  claim exact.smallest.halves - 1 <= 2 * result.smallest.units <= exact.smallest.halves
+  claim exact.largest.halves <= 2 * result.largest.units <= exact.largest.halves + 1
+
+  // Without a half, nothing is rounded.
   claim if not @dimension.is_half and @direction is :forward { result == @dimension.span }
   claim if not @dimension.is_half and @direction is :backward {
     result.nominal == -@dimension.span.nominal

@@ -43,7 +43,7 @@ pub fn solve(drawing: Drawing, name: Str) -> Solution fails UnknownDimension | T
 
   // laws.stet shows from this what the bounds mean for real parts.
   claim if succeeds and dimensions.first_where(it => it.name == name) is some(solved) {
-    every length: Int {
+    every length: i128 {
       result.allows_exactly(length)
         == all_accept(drawing.forest, drawing.requirements, solved, length)
     }
@@ -59,7 +59,7 @@ pub fn solve(drawing: Drawing, name: Str) -> Solution fails UnknownDimension | T
 
   var least: Candidate? = none, most: Candidate? = none
   for at, requirement in drawing.requirements {
-    invariant every length: Int {
+    invariant every length: i128 {
       is_between(least?.halves, length, most?.halves)
         == all_accept(drawing.forest, drawing.requirements[..at], dimension, length)
     }
@@ -132,7 +132,7 @@ fn allowed_lengths(
 ) -> (i128?, i128?) {
   proved require is_valid_in(drawing.forest, requirement)
   claim if succeeds {
-    every length: Int {
+    every length: i128 {
       is_between(result.0, length, result.1)
         == accepts(drawing.forest, requirement, dimension, length)
     }
@@ -171,7 +171,7 @@ pub fn Solution.outcome(self, scale: Scale) -> Outcome {
       scale.is_between(least, least.round_up(scale).digits, most)
         and scale.is_between(least, most.round_down(scale).digits, most)
     } else {
-      every digits: Int { not scale.is_between(least, digits, most) }
+      every digits: i128 { not scale.is_between(least, digits, most) }
     }
   } else {
     result is :works
