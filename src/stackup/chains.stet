@@ -75,3 +75,18 @@ pub fn total(links: [Link]) -> ExactSpan? {
     largest: try lengths.from_halves(largest),
   }
 }
+
+pub spec fn has_no_halves(dimensions: [Dimension]) -> Bool {
+  every dimension in dimensions { not dimension.is_half }
+}
+
+pub spec fn has_whole_sums(links: [Link]) -> Bool {
+  nominal_sum(links) % 2 == 0 and smallest_sum(links) % 2 == 0 and largest_sum(links) % 2 == 0
+}
+
+// Only a half dimension can leave half a picometre.
+internal proof fn sums_are_whole(links: [Link]) {
+  claim if links.all(link => not link.dimension.is_half) { has_whole_sums(links) }
+
+  if links.size > 0 { sums_are_whole(links[..links.size - 1]) }
+}

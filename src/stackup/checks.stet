@@ -1,5 +1,5 @@
 // Judges a drawing's requirements against its worst-case gaps.
-import ./chains { adds_up_to, largest_sum, smallest_sum, total_fits }
+import ./chains { adds_up_to, has_no_halves, largest_sum, smallest_sum, total_fits }
 import ./dimensions { ExactSpan, Span }
 import ./drawings { Drawing, chain_for, is_valid_in }
 import ./forests { Forest }
@@ -37,6 +37,11 @@ pub fn check(drawing: Drawing) -> List<Finding> fails TooLong {
     }
   }
 
+  // Without a half dimension, each verdict has the exact values.
+  claim if succeeds and has_no_halves(drawing.forest.dimensions) {
+    every finding in result { finding.unrounded is none }
+  }
+
   drawing.requirements.map(requirement => judge(drawing, requirement))
 }
 
@@ -65,9 +70,12 @@ fn judge(drawing: Drawing, requirement: Requirement) -> Finding {
     result.requirement == requirement.name and is_right(result, drawing.forest, requirement)
   }
 
+  claim if succeeds and has_no_halves(drawing.forest.dimensions) { result.unrounded is none }
+
   Requirement { name, from, to, .. } = requirement
   links = drawing.forest.chain(from, to)
     else return Finding { requirement: name, verdict: :unconnected }
+  proof chains.sums_are_whole(links)
   gap = chains.total(links) else fail TooLong { requirement: name, quantity: :gap }
   margin = lengths.from_halves(least_room(requirement, gap))
     else fail TooLong { requirement: name, quantity: :margin }

@@ -1,5 +1,5 @@
 // The worst-case gap between two features of a drawing.
-import ./chains { adds_up_to, is_chain, is_walk, total_fits }
+import ./chains { adds_up_to, has_no_halves, is_chain, is_walk, total_fits }
 import ./dimensions { ExactSpan, Link, Span }
 import ./drawings { Drawing }
 
@@ -36,6 +36,9 @@ pub fn gap(drawing: Drawing, from: Str, to: Str) -> Gap {
       and result.span == result.exact_span().rounded()
   }
 
+  // Without a half dimension, `span` is the exact answer.
+  claim if succeeds and has_no_halves(dimensions) { result.unrounded is none }
+
   // An answer is only withheld for the reason that's given.
   claim (fails :unknown_feature(_)) == not (drawing.forest.has(from) and drawing.forest.has(to))
   claim if fails :unconnected(_, _) {
@@ -55,6 +58,7 @@ pub fn gap(drawing: Drawing, from: Str, to: Str) -> Gap {
   }
 
   links = drawing.forest.chain(from, to) else fail NoGap.unconnected(from, to)
+  proof chains.sums_are_whole(links)
   span = chains.total(links) else fail NoGap.too_long
   Gap {
     from,

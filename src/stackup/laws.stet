@@ -17,9 +17,13 @@ pub spec fn Part.position(self, feature: Str) -> Int { @positions.get(feature)?.
 pub spec fn Part.distance(self, from: Str, to: Str) -> Int { @position(to) - @position(from) }
 
 pub spec fn Part.meets(self, dimensions: [Dimension]) -> Bool {
-  every dimension in dimensions {
-    is_within(@distance(dimension.from, dimension.to), dimension.distance())
-  }
+  every dimension in dimensions { is_within(@measure(dimension), dimension.span.exact()) }
+}
+
+// What an inspector compares with the dimension as it's written. For a half, that's the diameter.
+pub spec fn Part.measure(self, dimension: Dimension) -> Int {
+  distance = @distance(dimension.from, dimension.to)
+  if dimension.is_half { 2 * distance } else { distance }
 }
 
 pub spec fn is_within(halves: Int, span: ExactSpan) -> Bool {
@@ -406,7 +410,8 @@ pub spec fn depends_on(requirement: Requirement, dimension: Dimension, drawing: 
 }
 
 // A length is within the bounds exactly when, once the drawing is changed to it, every good part
-// satisfies every requirement that depends on the dimension.
+// satisfies every requirement that depends on the dimension. That's the length as it's written, so
+// for a half dimension it's the whole diameter.
 pub proof fn bounds_hold_just_the_lengths_that_work(
   drawing: Drawing,
   resize: Resize,
@@ -422,6 +427,10 @@ pub proof fn bounds_hold_just_the_lengths_that_work(
         always_holds(requirement, resized.forest.dimensions)
       }
     }
+  }
+
+  claim if solutions.solve(drawing, resize.before.name) returns solution {
+    solution.allows_exactly(2 * length) == solution.allows(length)
   }
 
   prove every requirement in drawing.requirements {

@@ -1,5 +1,5 @@
 // The lengths that a dimension may have, for the requirements that depend on it to be met.
-import ./chains { largest_sum, smallest_sum }
+import ./chains { has_no_halves, largest_sum, smallest_sum }
 import ./dimensions { Dimension }
 import ./drawings { Drawing, chain_for, is_valid_in }
 import ./forests { Forest }
@@ -54,6 +54,11 @@ pub fn solve(drawing: Drawing, name: Str) -> Solution fails UnknownDimension | T
     every length: Int { result.allows(length) == result.allows_exactly(2 * length) }
   }
 
+  // Without a half dimension, each bound's `length` is exact.
+  claim if succeeds and has_no_halves(dimensions) {
+    result.least?.unrounded is none and result.most?.unrounded is none
+  }
+
   dimension = drawing.dimensions().first_where(it => it.name == name)
     else fail UnknownDimension { name }
 
@@ -63,6 +68,8 @@ pub fn solve(drawing: Drawing, name: Str) -> Solution fails UnknownDimension | T
       is_between(least?.halves, length, most?.halves)
         == all_accept(drawing.forest, drawing.requirements[..at], dimension, length)
     }
+
+    invariant if has_no_halves(dimensions) { is_whole(least?.halves) and is_whole(most?.halves) }
 
     (low, high) = allowed_lengths(drawing, requirement, dimension)
     if low is some(halves) and (least is not some(best) or halves > best.halves) {
@@ -114,6 +121,8 @@ spec fn is_between(low: i128?, length: Int, high: i128?) -> Bool {
   (low is not some(least) or least <= length) and (high is not some(most) or length <= most)
 }
 
+spec fn is_whole(bound: i128?) -> Bool { bound is not some(halves) or halves % 2 == 0 }
+
 // The tightest bound so far. It needn't fit in a Length, since a tighter one may follow.
 type Candidate { halves: i128, requirement: Text }
 
@@ -138,8 +147,13 @@ fn allowed_lengths(
     }
   }
 
+  claim if succeeds and has_no_halves(drawing.forest.dimensions) {
+    is_whole(result.0) and is_whole(result.1)
+  }
+
   links = drawing.forest.chain(requirement.from, requirement.to) else return (none, none)
   link = links.first_where(it => it.dimension == dimension) else return (none, none)
+  proof chains.sums_are_whole(links)
   gap = chains.total(links) else fail TooLong { requirement: requirement.name, quantity: :gap }
 
   // A dimension that's followed backward shrinks the gap as it gets longer.
