@@ -1,7 +1,7 @@
 # Notes
 
 ## Open questions about the spec
-- **May the library's records gain fields, when its present callers have to keep working?** Taken as yes, if each has a default. `Dimension` has to say that it's a half, and `Gap`, `Finding` and `Bound` have to carry the half picometre that halving can leave. Code that builds, reads or compares them is unaffected, but a pattern that lists every field of one needs `..`, and printing a whole one shows the new field.
+- **May the library's records gain fields, when its present callers have to keep working?** Taken as yes, if each has a default. `Dimension` has to say that it's a half, and `Gap`, `Finding` and `Bound` have to carry the half picometre that halving can leave. Code that builds, reads or compares them is unaffected, but a pattern that lists every field of one needs `..`. A caller's own claims would need mending if they use the spec functions of `Scale` or `Requirement`, which now count half-picometres.
 
 ## Rules that must always hold
 1. No part that's made within its tolerances has a gap outside the limits that I'm given, and a part can reach each of those limits.

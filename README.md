@@ -40,6 +40,22 @@ It only looks at the requirements whose chains follow that dimension, and says s
 
 Both take `--unit` and `--places`. With `solve`, the figures are in the unit that's printed, which may not be the one on the dimension's own line.
 
+### Half of a diameter
+If a chain runs from the centre of a hole or shaft to its wall, write `half` and then the diameter, just as the drawing gives it:
+
+    units mm
+    features axis bore_wall shaft_wall
+    dimension bore  axis -> bore_wall   half 20 +0.021 0
+    dimension shaft axis -> shaft_wall  half 20 -0.007 -0.020
+    require   film  shaft_wall -> bore_wall  min 0.005 max 0.025
+
+`gap` and `check` use the halved values, so the bore's wall is 10 to 10.0105 from the axis, and its row in a gap is named `bore (half)`. `solve` gives the whole diameter, to go with the deviations as they're written:
+
+    $ tmp/main solve bearing.txt shaft
+    at least 19.991 mm, for film
+    at most 19.997 mm, for film
+
+### Exit codes
 | Exit code | Meaning |
 |-|-|
 | 0 | The gap can't be negative, every requirement is met, or `solve` has a length to offer. Or the help was asked for |
@@ -59,12 +75,12 @@ Both take `--unit` and `--places`. With `solve`, the figures are in the unit tha
 - `units` comes first, with one of `um`, `mm`, `cm`, `m`, `thou` and `in`.
 - Lines end with LF or CR LF. Any other line break inside a line, such as a lone CR, is refused, since it could hide a dimension or a requirement in a comment.
 - `features` declares names, on as many lines as you like. A name is any one word, and a word that begins with `#` begins a comment.
-- `dimension NAME FROM -> TO LENGTH TOLERANCE [UNIT]` says that TO lies LENGTH further along the axis than FROM. A unit at the end covers all of that line's numbers.
+- `dimension NAME FROM -> TO [half] LENGTH TOLERANCE [UNIT]` says that TO lies LENGTH further along the axis than FROM. A unit at the end covers all of that line's numbers. With `half`, in lower case, they're those of a whole diameter, and TO lies half of that further along. Anything may still be named `half`.
 - Every dimension needs a tolerance. Write `±0.1`, `+-0.1` or `+/-0.1`, or else the upper and then the lower deviation, as in `+0.3 -0.1`, `0 -0.12` or `-0.007 -0.020`. Only zero may go without its sign.
 - `require NAME FROM -> TO [min X] [max Y] [UNIT]` says that the gap from FROM to TO must be at least X and at most Y. Give one or both, in that order, with X no more than Y. They may be negative, as for a press fit. The ends are two different declared features, and no two requirements share a name. A requirement locates nothing.
 - Write a thousand as `1000`. `1,000` and `1 000` are refused, so a deviation can't be written `000`.
 
-Lengths are held exactly, as whole picometres, up to 9,000 km. A number may be up to 9 billion, with up to nine decimal places. One that can't be held exactly is refused, and never rounded.
+Lengths are held exactly, as whole picometres, up to 9,000 km. A number may be up to 9 billion, with up to nine decimal places. One that can't be held exactly is refused, and never rounded. Halving is exact too, even if it leaves half a picometre.
 
 Two slips can go unnoticed:
 - **A file that's cut short** is accepted if what's left can be read. Lines that are lost aren't checked, and if `0.39 ±0.005 in` loses its `in`, it's read in the drawing's unit, which can turn an overlap into a clear gap.
@@ -107,28 +123,39 @@ fn main() {
 
 `over` and `under` are amounts, so a file's `+0.3 -0.1` is `over: 0.3, under: 0.1`. A negative `under` puts both limits above the length.
 
-Margins and bounds are exact. A `Solution`'s bounds cross if no length works, which its `outcome` tells you. `report_findings` and `report_solution` give the command's lines.
+For half of a diameter, give the whole diameter's span, and `is_half`. `solve` then gives bounds on the whole diameter.
+
+```stet
+diameter = Span.toleranced(20, over: 0.021, under: 0)
+bore = Dimension { name: "bore", from: "axis", to: "wall", span: diameter, is_half: true }
+```
+
+Gaps, margins and bounds are exact, unless a half dimension leaves half a picometre, which a `Length` can't hold. Then a span is rounded outward to whole picometres, a margin down and a bound inward. `Gap.exact_span()`, `Link.exact_contribution()`, `Finding.measurement()` and `Bound.exact_length()` always give the exact values, counted in half-picometres. Verdicts and reports go by those.
+
+A `Solution`'s bounds cross if no length works, which its `outcome` tells you. `report_findings` and `report_solution` give the command's lines.
 
 `Drawing.new` fails with a `Rejection`, `gap` with a `NoGap`, `add_requirement` with a `BadRequirement`, `check` with a `TooLong`, and `solve` with that or an `UnknownDimension`. `Sheet.read(text)` reads the file format, and can also fail with a `BadLine`. Checking a drawing takes time about in proportion to its size, and a gap in proportion to its chain. A million dimensions take a few seconds and about 700 MB. `check` and `solve` trace every requirement's chain, at about a second for each 2 to 6 million links.
 
 ## What's proved, and what isn't
 These are proved, for every drawing:
-- **Limits.** No part that's made within its tolerances has a gap outside the limits that are returned, and for each limit there's such a part that reaches it.
-- **Links.** They're the drawing's own dimensions, lead from the one feature to the other, and add up exactly to the answer. A link that's followed backward is negated, with its limits swapped.
+- **Limits.** No part that's made within its tolerances has a gap outside the limits that are returned, and for each exact limit there's such a part that reaches it.
+- **Links.** They're the drawing's own dimensions, lead from the one feature to the other, and their exact values add up to the exact answer. A link that's followed backward is negated, with its limits swapped.
 - **Over-dimensioning.** An accepted drawing has at most one chain between any two features. If its names are in order, a drawing is rejected only as over-dimensioned. The dimension and the chain that are set against each other then really do join the same two features. Each of the other dimensions that a `Conflict` names is on a loop too, and every loop has a dimension that's either the first or one of those others.
 - **Connections.** Two declared features get an answer if a chain connects them, unless it's beyond 9,000 km, and get none otherwise.
 - **Requirements.** `check` gives each requirement a finding, in order, and calls it met exactly when every part that's made within its tolerances satisfies it. Its gap and margin are exact, and it's unconnected just if it has no chain. `check` only fails if a gap or a margin is beyond 9,000 km. Once it has printed them, the command chooses exit code 0 if all are met, 4 if any is unconnected, and 1 otherwise.
 - **Bounds.** If `solve` answers, a length is within its exact bounds exactly when, in the drawing with that length, every part that's made within its tolerances satisfies every requirement that depends on the dimension. The text of the least is rounded up, and that of the most down. The `outcome` is that no length works exactly when the exact bounds cross, and that there are too few places when they don't, but no figure lies between them. Otherwise both rounded figures are within the exact bounds.
+- **Halves.** A half dimension contributes exactly half of its length and of each limit. In all of the above, a part is within that dimension's tolerance if twice the distance between its ends is, and the length that `solve` bounds is the whole diameter. In a drawing with no half dimension, each link contributes its own span, and no gap, margin or bound is rounded to picometres.
 - **Adding a requirement.** `add_requirement` accepts just the valid ones, and changes no gap and no dimension.
-- **Reading.** If a file is accepted, its drawing has one dimension for each line that begins with the word `dimension`, in order, with that line's name and ends. It likewise has one requirement for each line that begins with `require`. Converting a number from its unit never rounds it.
+- **Reading.** If a file is accepted, its drawing has one dimension for each line that begins with the word `dimension`, in order, with that line's name and ends. It's a half just if the word after its ends is `half`. It likewise has one requirement for each line that begins with `require`. Converting a number from its unit never rounds it.
 - **Rounding.** The text of a row's smallest figure is its exact value rounded down, that of its largest is rounded up, and that of its nominal is the nearest. The smallest has a minus sign exactly when the exact value is negative.
 - **The verdict.** `fit()` follows the exact limits, and `can_overlap` is true exactly when the smallest gap is negative. Once it has printed a gap, the `gap` command chooses exit code 1 in that case, and 0 otherwise.
 - **No panics.** `Sheet.read`, `Drawing.new`, `add_requirement`, `gap`, `check`, `solve` and the three reports never panic, and always end. Nor does the command panic. That assumes that memory doesn't run out, which here includes having fewer than 2^32 features, dimensions and requirements.
 
 The proofs stop there, and these are only tested:
-- **The rest of the reader:** that a good file is accepted, a line's numbers, tolerance, limits and unit, the `units` and `features` lines, and refusing a stray line break. Files are also damaged at every position, to see that no `dimension` or `require` line is lost. Generated files are read with and without their `require` lines, to see that no gap or rejection changes.
+- **The rest of the reader:** that a good file is accepted, a line's numbers, tolerance, limits and unit, refusing a misplaced `half`, the `units` and `features` lines, and refusing a stray line break. Files are also damaged at every position, to see that no `dimension` or `require` line is lost. Generated files are read with and without their `require` lines, to see that no gap or rejection changes.
 - **The table of units:** the size of each, which the proofs take as given, and its usual places.
-- **The rest of the report:** which figures go in which row and column, the wording of the verdict, and the note on rounding. Whole reports on generated drawings are read back in every unit, and compared with their exact limits.
+- **The rest of the report:** which figures go in which row and column, the mark `(half)`, the wording of the verdict, and the note on rounding. Whole reports on generated drawings are read back in every unit, and compared with their exact limits.
 - **The rest of `check` and `solve`:** which requirement is named for a bound, that `solve` only refuses a known dimension when a gap or a bound is too long, and which figures and words go where in their lines. Findings and bounds are compared with a model that makes every extreme part at every length, and printed lines are read back.
 - **Which of a loop's dimensions is blamed,** and the order in which they're named. These are compared with a model, on generated drawings and on every sequence of five dimensions among four features. Gaps are also compared with a model that makes every extreme part.
+- **That a drawing with no `half` prints just what it used to.** The tests from before there were halves still expect the same output.
 - **The messages, and the rest of the command:** its options, what it prints, its other exit codes, and handing the chosen code to the system.
