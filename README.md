@@ -49,7 +49,7 @@ If a chain runs from the centre of a hole or shaft to its wall, write `half` and
     dimension shaft axis -> shaft_wall  half 20 -0.007 -0.020
     require   film  shaft_wall -> bore_wall  min 0.005 max 0.025
 
-`gap` and `check` use the halved values, so the bore's wall is 10 to 10.0105 from the axis, and its row in a gap is named `bore (half)`. `solve` gives the whole diameter, to go with the deviations as they're written:
+`gap` and `check` use the halved values, so the bore's wall is 10 to 10.0105 from the axis, and its row in a gap is named `bore (half)`. `solve` gives the whole diameter, to go with the deviations as they're written. With that drawing in bearing.txt:
 
     $ tmp/main solve bearing.txt shaft
     at least 19.991 mm, for film
@@ -142,7 +142,7 @@ These are proved, for every drawing:
 - **Links.** They're the drawing's own dimensions, lead from the one feature to the other, and their exact values add up to the exact answer. A link that's followed backward is negated, with its limits swapped.
 - **Over-dimensioning.** An accepted drawing has at most one chain between any two features. If its names are in order, a drawing is rejected only as over-dimensioned. The dimension and the chain that are set against each other then really do join the same two features. Each of the other dimensions that a `Conflict` names is on a loop too, and every loop has a dimension that's either the first or one of those others.
 - **Connections.** Two declared features get an answer if a chain connects them, unless it's beyond 9,000 km, and get none otherwise.
-- **Requirements.** `check` gives each requirement a finding, in order, and calls it met exactly when every part that's made within its tolerances satisfies it. Its gap and margin are exact, and it's unconnected just if it has no chain. `check` only fails if a gap or a margin is beyond 9,000 km. Once it has printed them, the command chooses exit code 0 if all are met, 4 if any is unconnected, and 1 otherwise.
+- **Requirements.** `check` gives each requirement a finding, in order, and calls it met exactly when every part that's made within its tolerances satisfies it. The gap and margin in its `measurement()` are exact, and it's unconnected just if it has no chain. `check` only fails if a gap or a margin is beyond 9,000 km. Once it has printed them, the command chooses exit code 0 if all are met, 4 if any is unconnected, and 1 otherwise.
 - **Bounds.** If `solve` answers, a length is within its exact bounds exactly when, in the drawing with that length, every part that's made within its tolerances satisfies every requirement that depends on the dimension. The text of the least is rounded up, and that of the most down. The `outcome` is that no length works exactly when the exact bounds cross, and that there are too few places when they don't, but no figure lies between them. Otherwise both rounded figures are within the exact bounds.
 - **Halves.** A half dimension contributes exactly half of its length and of each limit. In all of the above, a part is within that dimension's tolerance if twice the distance between its ends is, and the length that `solve` bounds is the whole diameter. In a drawing with no half dimension, each link contributes its own span, and no gap, margin or bound is rounded to picometres.
 - **Adding a requirement.** `add_requirement` accepts just the valid ones, and changes no gap and no dimension.
