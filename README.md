@@ -137,25 +137,34 @@ A `Solution`'s bounds cross if no length works, which its `outcome` tells you. `
 `Drawing.new` fails with a `Rejection`, `gap` with a `NoGap`, `add_requirement` with a `BadRequirement`, `check` with a `TooLong`, and `solve` with that or an `UnknownDimension`. `Sheet.read(text)` reads the file format, and can also fail with a `BadLine`. Checking a drawing takes time about in proportion to its size, and a gap in proportion to its chain. A million dimensions take a few seconds and about 700 MB. `check` and `solve` trace every requirement's chain, at about a second for each 2 to 6 million links.
 
 ## What's proved, and what isn't
+The proofs cover the working out, from a drawing's values to the exact answers. **Reading a file's numbers, and putting the answers on the page, are only tested.** When you use the command, every rule below relies on those two steps.
+
+A *good part* is one that's made within all of its tolerances. For a half dimension, it's twice the distance between the ends that has to be within tolerance.
+
 These are proved, for every drawing:
-- **Limits.** No part that's made within its tolerances has a gap outside the limits that are returned, and for each exact limit there's such a part that reaches it.
+- **Limits.** No good part has a gap outside the limits that are returned, and each exact limit is reached by some good part.
 - **Links.** They're the drawing's own dimensions, lead from the one feature to the other, and their exact values add up to the exact answer. A link that's followed backward is negated, with its limits swapped.
-- **Over-dimensioning.** An accepted drawing has at most one chain between any two features. If its names are in order, a drawing is rejected only as over-dimensioned. The dimension and the chain that are set against each other then really do join the same two features. Each of the other dimensions that a `Conflict` names is on a loop too, and every loop has a dimension that's either the first or one of those others.
-- **Connections.** Two declared features get an answer if a chain connects them, unless it's beyond 9,000 km, and get none otherwise.
-- **Requirements.** `check` gives each requirement a finding, in order, and calls it met exactly when every part that's made within its tolerances satisfies it. The gap and margin in its `measurement()` are exact, and it's unconnected just if it has no chain. `check` only fails if a gap or a margin is beyond 9,000 km. Once it has printed them, the command chooses exit code 0 if all are met, 4 if any is unconnected, and 1 otherwise.
-- **Bounds.** If `solve` answers, a length is within its exact bounds exactly when, in the drawing with that length, every part that's made within its tolerances satisfies every requirement that depends on the dimension. The text of the least is rounded up, and that of the most down. The `outcome` is that no length works exactly when the exact bounds cross, and that there are too few places when they don't, but no figure lies between them. Otherwise both rounded figures are within the exact bounds.
-- **Halves.** A half dimension contributes exactly half of its length and of each limit. In all of the above, a part is within that dimension's tolerance if twice the distance between its ends is, and the length that `solve` bounds is the whole diameter. In a drawing with no half dimension, each link contributes its own span, and no gap, margin or bound is rounded to picometres.
+- **Over-dimensioning.** An accepted drawing has at most one chain between any two features. `Drawing.new` only rejects one for a loop, a repeated name, an undeclared feature, or a dimension from a feature to itself.
+- **The competing dimensions.** When `Drawing.new` rejects a loop, the dimension and the chain that it sets against each other really join the same two features. Every dimension that it says closes a loop is on one, and removing all of those leaves no loop.
+- **Connections.** Two declared features get an answer exactly when a chain connects them and the gap is within 9,000 km.
+- **Requirements.** `check` judges each requirement, in order. It calls one met exactly when every good part satisfies it, and unconnected exactly when no chain joins its ends. The gap and margin in a finding's `measurement()` are exact. `check` only refuses to answer if a gap or a margin is beyond 9,000 km.
+- **Bounds.** If `solve` answers, a length is within its exact bounds exactly when, with that length on the drawing, every good part satisfies every requirement whose chain follows the dimension. Other requirements may still fail or be unconnected, and the length may be negative, even for a diameter.
+- **Whether a length works.** A solution's `outcome` is that no length works exactly when the exact bounds cross. If they don't, it's that there are too few places exactly when no figure with those places lies between them. Otherwise both rounded bounds are within the exact ones.
+- **Halves.** A half dimension contributes exactly half of its length and of each limit, and `solve` bounds its whole diameter. In a drawing with no half dimension, no contribution, gap, margin or bound is rounded to picometres.
 - **Adding a requirement.** `add_requirement` accepts just the valid ones, and changes no gap and no dimension.
-- **Reading.** If a file is accepted, its drawing has one dimension for each line that begins with the word `dimension`, in order, with that line's name and ends. It's a half just if the word after its ends is `half`. It likewise has one requirement for each line that begins with `require`. Converting a number from its unit never rounds it.
-- **Rounding.** The text of a row's smallest figure is its exact value rounded down, that of its largest is rounded up, and that of its nominal is the nearest. The smallest has a minus sign exactly when the exact value is negative.
-- **The verdict.** `fit()` follows the exact limits, and `can_overlap` is true exactly when the smallest gap is negative. Once it has printed a gap, the `gap` command chooses exit code 1 in that case, and 0 otherwise.
+- **No line is passed over.** If a file is accepted, its drawing has one dimension for each line that begins with the word `dimension`, and one requirement for each that begins with `require`. They're in order, and have their lines' names and ends. A dimension is a half exactly when the word after its ends is `half`.
+- **Units.** Converting a number from its unit never rounds it.
+- **Rounding.** The figures that are made for a row of `gap` have the smallest value rounded down, the largest up, and the nominal to the nearest. The smallest has a minus sign exactly when its exact value is negative. The figures that are made for `solve` have the least rounded up, and the most down.
+- **The verdict.** `fit()` follows the exact limits, and `can_overlap` is true exactly when the smallest gap is negative.
+- **Exit codes after an answer.** `gap` chooses 1 if the smallest gap is negative, and 0 otherwise. `check` chooses 0 if every requirement is met, 4 if any is unconnected, and 1 otherwise.
 - **No panics.** `Sheet.read`, `Drawing.new`, `add_requirement`, `gap`, `check`, `solve` and the three reports never panic, and always end. Nor does the command panic. That assumes that memory doesn't run out, which here includes having fewer than 2^32 features, dimensions and requirements.
 
-The proofs stop there, and these are only tested:
-- **The rest of the reader:** that a good file is accepted, a line's numbers, tolerance, limits and unit, refusing a misplaced `half`, the `units` and `features` lines, and refusing a stray line break. Files are also damaged at every position, to see that no `dimension` or `require` line is lost. Generated files are read with and without their `require` lines, to see that no gap or rejection changes.
+These are only tested:
+- **The rest of the reader:** a line's numbers, tolerance, limits and unit, the `units` and `features` lines, that a good file is accepted, the reason that's given for refusing a bad one, and refusing a misplaced `half` or a stray line break. Files are also damaged at every position, to see that no `dimension` or `require` line is lost. Generated files are read with and without their `require` lines, to see that no gap or rejection changes.
 - **The table of units:** the size of each, which the proofs take as given, and its usual places.
-- **The rest of the report:** which figures go in which row and column, the mark `(half)`, the wording of the verdict, and the note on rounding. Whole reports on generated drawings are read back in every unit, and compared with their exact limits.
-- **The rest of `check` and `solve`:** which requirement is named for a bound, that `solve` only refuses a known dimension when a gap or a bound is too long, and which figures and words go where in their lines. Findings and bounds are compared with a model that makes every extreme part at every length, and printed lines are read back.
+- **What `gap` prints:** that the right figures reach each row and column, the mark `(half)`, the wording of the verdict, and the note on rounding. Whole reports on generated drawings are read back in every unit, and compared with their exact limits.
+- **What `check` and `solve` print:** that the right figures and words reach each line, including `met` or `FAILS`, and that `check` shows its gap rounded outward and its margin down. Printed lines are read back.
+- **The rest of `solve`:** which requirement is named for a bound, and that it only refuses a known dimension when a gap or a bound is beyond 9,000 km. Findings and bounds are compared with a model that makes every extreme part at every length.
 - **Which of a loop's dimensions is blamed,** and the order in which they're named. These are compared with a model, on generated drawings and on every sequence of five dimensions among four features. Gaps are also compared with a model that makes every extreme part.
 - **That a drawing with no `half` prints just what it used to.** The tests from before there were halves still expect the same output.
-- **The messages, and the rest of the command:** its options, what it prints, its other exit codes, and handing the chosen code to the system.
+- **The rest of the command:** its options, handing your file to the library, its messages, the exit code of `solve`, the code for any refusal (such as 3 for a loop), and handing the chosen code to the system.
