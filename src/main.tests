@@ -303,6 +303,42 @@ test "solve refuses an unknown dimension, and a bound that's too long" with scen
   })
 }
 
+test "a forgotten dimension doesn't make every length look safe" with scenarios {
+  forgotten = "units mm\nfeatures floor rim tip\ndimension depth floor -> rim 10.5 +0.2 0\n"
+  with_tool(() => {
+    expect run_with(forgotten, ["recess tip -> rim min 0.1 max 1"], "solve d.txt depth")
+      == printed(4, ["No requirement depends on depth.", "recess: UNCONNECTED"])
+  })
+}
+
+test "solve ends with each unconnected requirement, and exits with 4 though no length works"
+    with scenarios {
+  drawing = recess + "features seal lid\n"
+  required = [
+    "squeeze seal -> lid min 0.2",
+    "recess tip -> rim min 0.1 max 0.3",
+    "cover rim -> lid max 1",
+  ]
+  with_tool(() => {
+    expect run_with(drawing, required, "solve d.txt pin") == printed(4, [
+      "at least 10.420 mm, for recess",
+      "at most 10.407 mm, for recess",
+      "No length works.",
+      "squeeze: UNCONNECTED",
+      "cover: UNCONNECTED",
+    ])
+  })
+}
+
+test "an unconnected requirement changes none of solve's refusals" with scenarios {
+  required = ["vent tip -> loose min 0", "wide tip -> rim min -9e9"]
+  with_tool(() => {
+    expect run_with(pocket, required, "solve d.txt pin")
+      == refusal(2, "the bound for 'wide' {too_long}")
+    expect run_command("solve d.txt rim") == refusal(2, "the drawing has no dimension named 'rim'")
+  })
+}
+
 const bearing = """
   units mm
   features axis bore_wall shaft_wall
