@@ -70,6 +70,11 @@ fn show_gap(file: cli.File, from: Str, to: Str, display: Display) -> Exit {
 }
 
 fn solve(file: cli.File, dimension: Str, display: Display) -> Exit {
+  // No length passes for safe while a requirement can't be judged.
+  claim if succeeds {
+    any Sheet.read(_) returned sheet { (result.code == 4) == sheet.drawing.has_unconnected() }
+  }
+
   sheet = Sheet.read(io.read_text(file.path()))
   solution = stackup.solve(sheet.drawing, dimension)
   scale = display.scale(sheet)

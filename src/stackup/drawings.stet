@@ -148,6 +148,11 @@ pub spec fn chain_for(forest: Forest, requirement: Requirement) -> List<Link>? {
   forest.chain(requirement.from, requirement.to)
 }
 
+// Some requirement can't be judged, since no chain joins its ends.
+pub spec fn Drawing.has_unconnected(self) -> Bool {
+  any requirement in @requirements { chain_for(@forest, requirement) is none }
+}
+
 pub spec fn is_taken(name: Str, requirements: [Requirement]) -> Bool {
   any requirement in requirements { requirement.name == name }
 }
