@@ -1,7 +1,7 @@
 # Notes
 
 ## Open questions about the spec
-- **May the library's records gain fields, when its present callers have to keep working?** Taken as yes, if each has a default. `Dimension` has to say that it's a half, and `Gap`, `Finding` and `Bound` have to carry the half picometre that halving can leave. Code that builds, reads or compares them is unaffected, but a pattern that lists every field of one needs `..`. A caller's own claims would need mending if they use the spec functions of `Scale` or `Requirement`, which now count half-picometres.
+None.
 
 ## Rules that must always hold
 1. No part that's made within its tolerances has a gap outside the limits that I'm given, and a part can reach each of those limits.
@@ -14,7 +14,8 @@
 8. A length meets every requirement that depends on its dimension exactly when it's within the exact bounds, and rounding never offers one outside them.
 9. Adding a valid requirement never changes a gap, or whether a drawing is over-dimensioned.
 10. The bounds that `solve` gives for a `half` dimension are for the whole diameter, and never for its half.
-11. A drawing with no `half` dimension gets the same answers as it did before there were any.
+11. A drawing with no `half` dimension gets the same answers as it did before there were any, except where the owner has since asked for a change.
+12. `solve` never exits with 0 while a requirement is unconnected.
 
 ## Other rules that a user would notice
 - A loop rejects the whole drawing, even if no gap or requirement passes through it.
@@ -29,7 +30,8 @@
 - A gap with a limit or a nominal value beyond 9,000 km gets no answer, from any command.
 - `solve` needs the gap at the dimension's present length. If a requirement depends on the dimension, and its gap is beyond 9,000 km, `solve` refuses even if the bounds could be held. The gaps of other requirements don't matter.
 - Halving never rounds or refuses a diameter, even one that's an odd number of picometres. Figures, verdicts and the limit of 9,000 km all go by the exact half.
-- The library's `Mistake` may gain cases, so a caller that matches it should have an `else`.
+- The library's records may gain fields, each with a default, and its sets of cases may grow. So a caller's pattern for a record should have `..`, and its `match` an `else`.
+- While a requirement is unconnected, a solution's `outcome` is `unconnected` where it would be `works`. If the bounds leave no length, it says that instead.
 - Whether a margin or a bound is beyond 9,000 km goes by its exact value. One that isn't printed, because another is tighter, may be any size.
 - Unless `--places` is given, figures have 1 decimal place in `um` and `thou`, 3 in `mm`, 4 in `cm` and `in`, and 6 in `m`.
 - A report says that it's rounded exactly when some figure in it is, even if that's only in a link.

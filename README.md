@@ -36,7 +36,7 @@ The figures are the smallest and largest gap. The margin is how far they stay in
     at least 25.341 mm, for end_play
     at most 25.649 mm, for reach
 
-It only looks at the requirements whose chains follow that dimension, and says so if there are none. Each line names the first requirement that sets that bound. The least is rounded up and the most down. If they cross, it adds `No length works.`, or `No length with so few places works.` if only rounding made them cross.
+The bounds come from the requirements whose chains follow that dimension, and it says so if there are none. Each line names the first requirement that sets that bound. The least is rounded up and the most down. If they cross, it adds `No length works.`, or `No length with so few places works.` if only rounding made them cross. Last, it lists every requirement that's `UNCONNECTED`, as `check` does, since a forgotten dimension can make any length look safe.
 
 Both take `--unit` and `--places`. With `solve`, the figures are in the unit that's printed, which may not be the one on the dimension's own line.
 
@@ -62,7 +62,7 @@ If a chain runs from the centre of a hole or shaft to its wall, write `half` and
 | 1 | The features can overlap, a requirement fails, or no length works |
 | 2 | A mistake in the command or the file, a gap, margin or bound beyond 9,000 km, or output that couldn't be written |
 | 3 | The drawing is over-dimensioned |
-| 4 | No chain connects the features. For `check`, that goes for any requirement, even if another fails |
+| 4 | No chain connects the features. For `check` and `solve`, that goes for any requirement, even if another fails or no length works |
 
 ## The drawing file
     # A pin in a pocket.
@@ -132,7 +132,7 @@ bore = Dimension { name: "bore", from: "axis", to: "wall", span: diameter, is_ha
 
 Gaps, margins and bounds are exact, unless a half dimension leaves half a picometre, which a `Length` can't hold. Then a span is rounded outward to whole picometres, a margin down and a bound inward. `Gap.exact_span()`, `Link.exact_contribution()`, `Finding.measurement()` and `Bound.exact_length()` always give the exact values, counted in half-picometres. Verdicts and reports go by those.
 
-A `Solution`'s bounds cross if no length works, which its `outcome` tells you. `report_findings` and `report_solution` give the command's lines.
+Before you use a `Solution`'s bounds, see that its `outcome` is `works`. It isn't if they leave no length, or if any requirement is unconnected, and `unconnected` names those. `report_findings` and `report_solution` give the command's lines.
 
 `Drawing.new` fails with a `Rejection`, `gap` with a `NoGap`, `add_requirement` with a `BadRequirement`, `check` with a `TooLong`, and `solve` with that or an `UnknownDimension`. `Sheet.read(text)` reads the file format, and can also fail with a `BadLine`. Checking a drawing takes time about in proportion to its size, and a gap in proportion to its chain. A million dimensions take a few seconds and about 700 MB. `check` and `solve` trace every requirement's chain, at about a second for each 2 to 6 million links.
 

@@ -79,6 +79,7 @@ fn solve(file: cli.File, dimension: Str, display: Display) -> Exit {
   solution = stackup.solve(sheet.drawing, dimension)
   scale = display.scale(sheet)
   io.write_stdout(stackup.report_solution(solution, scale))
+  if not solution.unconnected.is_empty() { return :unconnected }
   if solution.outcome(scale) is :works { :success } else { :no_length }
 }
 

@@ -250,7 +250,8 @@ test "check prints nothing if a gap or a margin is too long" with scenarios {
   })
 }
 
-test "solve names the requirement that sets each bound, and ignores the others" with scenarios {
+test "solve names the requirement that sets each bound, and no other that's connected"
+    with scenarios {
   with_tool(() => {
     required = [
       "play b2_face -> cover_lip min 0.1 max 1.2",
@@ -259,8 +260,11 @@ test "solve names the requirement that sets each bound, and ignores the others" 
       "lip cover_lip -> mouth min 5",
       "vent shoulder -> breather min 1",
     ]
-    expect run_with(gearbox, required, "solve d.txt spacer")
-      == printed(0, ["at least 25.341 mm, for play", "at most 25.649 mm, for reach"])
+    expect run_with(gearbox, required, "solve d.txt spacer") == printed(4, [
+      "at least 25.341 mm, for play",
+      "at most 25.649 mm, for reach",
+      "vent: UNCONNECTED",
+    ])
   })
 }
 

@@ -77,6 +77,14 @@ pub spec fn Forest.share_a_datum(self, a: Str, b: Str) -> Bool {
     and first.datum == second.datum
 }
 
+// Returns true if a chain joins the two features, without tracing it.
+pub fn Forest.connects(self, from: Str, to: Str) -> Bool {
+  require @has(from), @has(to)
+  claim result == @share_a_datum(from, to)
+
+  @locations[from].datum == @locations[to].datum
+}
+
 // Returns true if the dimension is the one that locates either of its ends.
 pub fn Forest.uses(self, dimension: Dimension) -> Bool {
   @is_located_by(dimension.from, dimension) or @is_located_by(dimension.to, dimension)
@@ -100,7 +108,7 @@ pub fn Forest.chain(self, from: Str, to: Str) -> List<Link>? {
     every link in links { @uses(link.dimension) }
   }
 
-  if @locations[from].datum != @locations[to].datum { return none }
+  if not @connects(from, to) { return none }
 
   // The deeper end climbs toward the datum, until the two meet.
   var near = from, far = to, from_start = List<Link>(), from_end = List<Link>()

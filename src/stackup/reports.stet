@@ -90,24 +90,30 @@ pub fn report_findings(findings: [Finding], scale: Scale) -> Text {
 }
 
 fn finding_line(finding: Finding, scale: Scale) -> Text {
+  Measurement { gap, margin } =
+    finding.measurement() else return unconnected_line(finding.requirement)
   name = printf.replace_control_chars(finding.requirement)
-  Measurement { gap, margin } = finding.measurement() else return "{name}: UNCONNECTED\n"
   word = if finding.verdict is :met(_, _) { "met" } else { "FAILS" }
   shown = figures(gap, scale)
   limits = "{shown.smallest} to {shown.largest} {scale.unit.symbol}"
   "{name}: {word}, {limits}, margin {margin.round_down(scale)}\n"
 }
 
-// Returns a line for each bound, and then says if they leave no length to choose.
+fn unconnected_line(requirement: Str) -> Text {
+  "{printf.replace_control_chars(requirement)}: UNCONNECTED\n"
+}
+
+// Returns a line for each bound, says if they leave no length to choose, and then names each
+// unconnected requirement.
 pub fn report_solution(solution: Solution, scale: Scale) -> Text {
   claim never panics
   claim terminates
 
+  var text = ""
   if solution.least is none and solution.most is none {
-    return "No requirement depends on {printf.replace_control_chars(solution.dimension)}.\n"
+    text.add("No requirement depends on {printf.replace_control_chars(solution.dimension)}.\n")
   }
 
-  var text = ""
   if solution.least is some(least) {
     text.add("at least {least_figure(least, scale)} {unit_and_reason(least, scale)}\n")
   }
@@ -116,7 +122,9 @@ pub fn report_solution(solution: Solution, scale: Scale) -> Text {
     text.add("at most {most_figure(most, scale)} {unit_and_reason(most, scale)}\n")
   }
 
-  text + last_line(solution.outcome(scale))
+  text.add(why_no_length(solution.outcome(scale)))
+  for requirement in solution.unconnected { text.add(unconnected_line(requirement)) }
+  text
 }
 
 // Bounds are rounded inward, so that no length that's offered is outside them.
@@ -138,8 +146,8 @@ fn unit_and_reason(bound: Bound, scale: Scale) -> Text {
   "{scale.unit.symbol}, for {printf.replace_control_chars(bound.requirement)}"
 }
 
-table last_line(outcome: Outcome) -> Str {
-  :works           => ""
-  :too_few_places  => "No length with so few places works.\n"
-  :no_length_works => "No length works.\n"
+table why_no_length(outcome: Outcome) -> Str {
+  :works or :unconnected => ""
+  :too_few_places        => "No length with so few places works.\n"
+  :no_length_works       => "No length works.\n"
 }

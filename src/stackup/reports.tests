@@ -94,6 +94,8 @@ test "nor can a name in a finding or a solution" {
   expect report_solution(free, scale) == "No requirement depends on \u{fffd}[2J.\n"
   expect report_solution(Solution { ..free, most: Bound { length: 1, requirement: name } }, scale)
     == "at most 1 mm, for \u{fffd}[2J\n"
+  expect report_solution(Solution { ..free, unconnected: [name] }, scale)
+    == "No requirement depends on \u{fffd}[2J.\n\u{fffd}[2J: UNCONNECTED\n"
 }
 
 // The rest of this file reads reports back as a designer would, with arithmetic and a table of

@@ -8,7 +8,15 @@ import ./requirements { Requirement, TooLong }
 
 // Limits on a dimension's intended length. They cross if no length works, and there are none if no
 // requirement depends on it. For a half dimension, they're limits on the whole diameter.
-pub data Solution { dimension: Text, least: Bound?, most: Bound? }
+pub data Solution {
+  dimension: Text,
+  least: Bound?,
+  most: Bound?,
+
+  // The requirements whose ends no chain joins, in order. A forgotten dimension may be all that
+  // keeps one of them from tightening the bounds.
+  unconnected: List<Text> = [],
+}
 
 // `requirement` is the first that sets this bound. If it ends in half a picometre, `length` is
 // rounded inward, and `unrounded` has the exact value.
@@ -59,6 +67,12 @@ pub fn solve(drawing: Drawing, name: Str) -> Solution fails UnknownDimension | T
     result.least?.unrounded is none and result.most?.unrounded is none
   }
 
+  // Every requirement that can't be judged is named, whichever dimension is asked about.
+  claim if succeeds {
+    result.unconnected
+      == drawing.requirements.filter(it => chain_for(drawing.forest, it) is none).map(it => it.name)
+  }
+
   dimension = drawing.dimensions().first_where(it => it.name == name)
     else fail UnknownDimension { name }
 
@@ -81,7 +95,13 @@ pub fn solve(drawing: Drawing, name: Str) -> Solution fails UnknownDimension | T
     }
   }
 
-  Solution { dimension: name, least: to_bound(least, :ceiling), most: to_bound(most, :floor) }
+  unconnected = drawing.requirements.filter(it => not drawing.forest.connects(it.from, it.to))
+  Solution {
+    dimension: name,
+    least: to_bound(least, :ceiling),
+    most: to_bound(most, :floor),
+    unconnected: unconnected.map(it => it.name),
+  }
 }
 
 pub spec fn all_accept(
@@ -169,7 +189,8 @@ fn allowed_lengths(
   (shorter.map(room => nominal - factor * room), longer.map(room => nominal + factor * room))
 }
 
-pub type Outcome = works | too_few_places | no_length_works
+// `unconnected` means that the bounds leave a length, but some requirement couldn't be judged.
+pub type Outcome = works | too_few_places | no_length_works | unconnected
 
 // Says whether the bounds leave a length that can be written at this scale.
 pub fn Solution.outcome(self, scale: Scale) -> Outcome {
@@ -181,19 +202,22 @@ pub fn Solution.outcome(self, scale: Scale) -> Outcome {
 
   // Either both rounded bounds are within the exact ones, or no figure of this scale is.
   claim if low is some(least) and high is some(most) {
-    if result is :works {
+    if result is :works | :unconnected {
       scale.is_between(least, least.round_up(scale).digits, most)
         and scale.is_between(least, most.round_down(scale).digits, most)
     } else {
       every digits: i128 { not scale.is_between(least, digits, most) }
     }
   } else {
-    result is :works
+    result is :works | :unconnected
   }
 
-  least = @least?.exact_length() else return :works
-  most = @most?.exact_length() else return :works
-  if least.halves > most.halves { return :no_length_works }
-  if least.round_up(scale).digits > most.round_down(scale).digits { return :too_few_places }
-  :works
+  claim if @unconnected.is_empty() { result is not :unconnected } else { result is not :works }
+
+  if @least?.exact_length() is some(least) and @most?.exact_length() is some(most) {
+    if least.halves > most.halves { return :no_length_works }
+    if least.round_up(scale).digits > most.round_down(scale).digits { return :too_few_places }
+  }
+
+  if @unconnected.is_empty() { :works } else { :unconnected }
 }

@@ -39,9 +39,21 @@ test "the tightest requirement sets each bound, and the first wins a tie" {
   expect bounds("pin", required + ["b floor -> tip max 10.399999999"]) == "9.8 z, 10.099999999 b"
 }
 
-test "a requirement is ignored if it's unconnected, or its chain leaves the dimension out" {
+test "a requirement sets no bound if it's unconnected, or its chain leaves the dimension out" {
   required = ["apart tip -> loose min 1", "unmet floor -> rim max 1"]
   expect bounds("pin", required) == "-, -"
+}
+
+test "a solution names the unconnected requirements, and never says that it works" {
+  (limits, outcome) = each(
+    ("min 0.1", Outcome.unconnected),
+    ("min 0.25 max 0.85", Outcome.too_few_places),
+    ("min 0.25 max 0.3", Outcome.no_length_works),
+  )
+  solution =
+    solved("pin", ["z tip -> loose min 1", "r tip -> rim {limits}", "a loose -> rim max 0"])
+  expect solution.unconnected == ["z", "a"]
+  expect solution.outcome(Scale { unit: :millimetre, places: 1 }) == outcome
 }
 
 test "a requirement's name isn't a dimension's" {

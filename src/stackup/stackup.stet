@@ -92,14 +92,15 @@ pub fn report_findings(findings: [Finding], scale: Scale) -> Text {
 
 // Returns what the named dimension's intended length may be, with its deviations and all other
 // dimensions unchanged, so that every requirement whose chain follows it is met. For a half
-// dimension, that's the whole diameter.
+// dimension, that's the whole diameter. The solution also names each unconnected requirement.
 pub fn solve(drawing: Drawing, name: Str) -> Solution fails UnknownDimension | TooLong {
   claim same as solutions.solve
 
   solutions.solve(drawing, name)
 }
 
-// Returns a line for each bound, rounded inward, and then says if they leave no length to choose.
+// Returns a line for each bound, rounded inward, says if they leave no length to choose, and then
+// names each unconnected requirement.
 pub fn report_solution(solution: Solution, scale: Scale) -> Text {
   claim never panics
   claim terminates

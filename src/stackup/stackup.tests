@@ -230,5 +230,10 @@ test "bounds match trying every length" (
     }
   }
 
-  expect solve(drawing, "d{index}") == Solution { dimension: "d{index}", least, most }
+  var unconnected = List<Text>()
+  for limit in limits {
+    if worst_margin(sketches, limit) is none { unconnected.push_unique(limit.requirement) }
+  }
+
+  expect solve(drawing, "d{index}") == Solution { dimension: "d{index}", least, most, unconnected }
 }
