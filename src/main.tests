@@ -405,6 +405,59 @@ test "a diameter may have its own unit, and be followed backward" with scenarios
   })
 }
 
+// Solves for a hole whose centre is this far from the edge.
+fn solve_hole(position: Str, diameter: Str, limits: Str) -> CommandResult {
+  drawing = """
+    units mm
+    features edge centre wall
+    dimension position edge -> centre {position} ±0.2
+    dimension hole wall -> centre {diameter} +0.1 0
+
+    """
+  run_with(drawing, ["web edge -> wall {limits}"], "solve d.txt hole")
+}
+
+test "solve doesn't offer a hole that can't exist" with scenarios {
+  (position, most, exit_code, ending) = each(
+    ("1", "-0.500", 1, "No diameter above zero works.\n"),
+    ("1.25", "0.000", 1, "No diameter above zero works.\n"),
+    ("1.250000001", "0.000", 1, "No length with so few places works.\n"),
+    ("1.2502", "0.000", 1, "No length with so few places works.\n"),
+    ("1.2505", "0.001", 0, ""),
+  )
+  with_tool(() => {
+    expect solve_hole(position, "half 1", "min 1")
+      == CommandResult { exit_code, stdout: "at most {most} mm, for web\n{ending}" }
+  })
+}
+
+test "a diameter's bounds that cross come before its sign, and its sign before its places"
+    with scenarios {
+  (limits, least, most, ending) = each(
+    ("min 1 max 1.4", "-0.400", "-0.500", "No length works."),
+    ("min 1.0001 max 1.4501", "-0.500", "-0.501", "No diameter above zero works."),
+    ("min 0.4999 max 0.9499", "0.501", "0.500", "No length with so few places works."),
+  )
+  with_tool(() => {
+    expect solve_hole("1", "half 1", limits)
+      == printed(1, ["at least {least} mm, for web", "at most {most} mm, for web", ending])
+  })
+}
+
+test "negative bounds are offered unless they rule out a diameter that's above zero"
+    with scenarios {
+  with_tool(() => {
+    for diameter in ["half 0", "half -1"] {
+      expect solve_hole("1", diameter, "min 1") == printed(0, ["at most -0.500 mm, for web"])
+    }
+
+    expect solve_hole("1", "1", "min 1") == printed(0, ["at most -0.300 mm, for web"])
+    expect solve_hole("1", "half 1", "max 2") == printed(0, ["at least -1.600 mm, for web"])
+    expect solve_hole("1", "half 1", "min 0.5 max 2")
+      == printed(0, ["at least -1.600 mm, for web", "at most 0.500 mm, for web"])
+  })
+}
+
 test "a feature, a dimension and a requirement may each be named half" with scenarios {
   drawing = """
     units mm
