@@ -75,6 +75,19 @@ fn solve(file: cli.File, dimension: Str, display: Display) -> Exit {
     any Sheet.read(_) returned sheet { (result.code == 4) == sheet.drawing.has_unconnected() }
   }
 
+  // Nor is a real hole or shaft said to work, unless it can stay one at the scale that's shown.
+  claim if succeeds and result.code == 0 {
+    any Sheet.read(_) returned sheet {
+      any stackup.report_solution(solution, scale) returned _ {
+        every solved in sheet.drawing.dimensions() {
+          if solved.name == dimension and solved.is_half and solved.span.nominal > 0 {
+            solution.allows_a_positive_figure(scale)
+          }
+        }
+      }
+    }
+  }
+
   sheet = Sheet.read(io.read_text(file.path()))
   solution = stackup.solve(sheet.drawing, dimension)
   scale = display.scale(sheet)

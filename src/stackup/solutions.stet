@@ -42,6 +42,16 @@ pub spec fn Solution.allows_exactly(self, length: Int) -> Bool {
     and (@most is not some(most) or length <= most.exact_length().halves)
 }
 
+// Some figure above zero can be written at this scale, and is within the exact bounds.
+pub spec fn Solution.allows_a_positive_figure(self, scale: Scale) -> Bool {
+  any digits: i128 { digits > 0 and @allows_figure(digits, scale) }
+}
+
+pub spec fn Solution.allows_figure(self, digits: Int, scale: Scale) -> Bool {
+  (@least is not some(least) or scale.excess(digits, least.exact_length()) >= 0)
+    and (@most is not some(most) or scale.excess(digits, most.exact_length()) <= 0)
+}
+
 pub fn solve(drawing: Drawing, name: Str) -> Solution fails UnknownDimension | TooLong {
   spec dimensions = drawing.forest.dimensions
 
