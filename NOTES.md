@@ -16,6 +16,7 @@ None.
 10. The bounds that `solve` gives for a `half` dimension are for the whole diameter, and never for its half.
 11. A drawing with no `half` dimension gets the same answers as it did before there were any, except where the owner has since asked for a change.
 12. `solve` never exits with 0 while a requirement is unconnected.
+13. If my diameter is above zero, `solve` only exits with 0 when a figure above zero lies within its bounds.
 
 ## Other rules that a user would notice
 - A loop rejects the whole drawing, even if no gap or requirement passes through it.
@@ -29,6 +30,7 @@ None.
 - The gap from a feature to itself is exactly zero, with no links.
 - A gap with a limit or a nominal value beyond 9,000 km gets no answer, from any command.
 - `solve` needs the gap at the dimension's present length. If a requirement depends on the dimension, and its gap is beyond 9,000 km, `solve` refuses even if the bounds could be held. The gaps of other requirements don't matter.
+- Whether a diameter is above zero goes by its intended length, whatever its deviations are.
 - Halving never rounds or refuses a diameter, even one that's an odd number of picometres. Figures, verdicts and the limit of 9,000 km all go by the exact half.
 - The library's records may gain fields, each with a default, and its sets of cases may grow. So a caller's pattern for a record should have `..`, and its `match` an `else`.
 - While a requirement is unconnected, a solution's `outcome` is `unconnected` where it would be `works`. If the bounds leave no length, it says that instead.

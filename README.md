@@ -55,6 +55,8 @@ If a chain runs from the centre of a hole or shaft to its wall, write `half` and
     at least 19.991 mm, for film
     at most 19.997 mm, for film
 
+A diameter that's above zero has to stay so. If its bounds don't cross but the most is zero or less, `solve` adds `No diameter above zero works.` If the most only rounds to zero, it adds `No length with so few places works.` Either way it exits with 1. The bounds are printed as they are, so the least may be negative even when a diameter works.
+
 ### Exit codes
 | Exit code | Meaning |
 |-|-|
@@ -132,7 +134,7 @@ bore = Dimension { name: "bore", from: "axis", to: "wall", span: diameter, is_ha
 
 Gaps, margins and bounds are exact, unless a half dimension leaves half a picometre, which a `Length` can't hold. Then a span is rounded outward to whole picometres, a margin down and a bound inward. `Gap.exact_span()`, `Link.exact_contribution()`, `Finding.measurement()` and `Bound.exact_length()` always give the exact values, counted in half-picometres. Verdicts and reports go by those.
 
-Before you use a `Solution`'s bounds, see that its `outcome` is `works`. It isn't if they leave no length, or if any requirement is unconnected, and `unconnected` names those. `report_findings` and `report_solution` give the command's lines.
+Before you use a `Solution`'s bounds, see that its `outcome` is `works`. It isn't if they leave no length, or no diameter above zero for one that's above zero now, or if any requirement is unconnected, and `unconnected` names those. `report_findings` and `report_solution` give the command's lines.
 
 `Drawing.new` fails with a `Rejection`, `gap` with a `NoGap`, `add_requirement` with a `BadRequirement`, `check` with a `TooLong`, and `solve` with that or an `UnknownDimension`. `Sheet.read(text)` reads the file format, and can also fail with a `BadLine`. Checking a drawing takes time about in proportion to its size, and a gap in proportion to its chain. A million dimensions take a few seconds and about 700 MB. `check` and `solve` trace every requirement's chain, at about a second for each 2 to 6 million links.
 

@@ -444,6 +444,17 @@ test "a diameter's bounds that cross come before its sign, and its sign before i
   })
 }
 
+test "an unconnected requirement comes after a hole that can't exist" with scenarios {
+  with_tool(() => {
+    expect solve_hole("1", "half 1", "min 1\nfeatures far\nrequire reach edge -> far min 0")
+      == printed(4, [
+        "at most -0.500 mm, for web",
+        "No diameter above zero works.",
+        "reach: UNCONNECTED",
+      ])
+  })
+}
+
 test "negative bounds are offered unless they rule out a diameter that's above zero"
     with scenarios {
   with_tool(() => {

@@ -150,4 +150,5 @@ table why_no_length(outcome: Outcome) -> Str {
   :works or :unconnected => ""
   :too_few_places        => "No length with so few places works.\n"
   :no_length_works       => "No length works.\n"
+  :no_diameter_works     => "No diameter above zero works.\n"
 }

@@ -263,11 +263,13 @@ test "bounds read back rounded inward, and a length is only offered if both allo
   least: i32,
   most: i32,
   places: Places,
+  must_be_positive: Bool,
 ) {
   solution = Solution {
     dimension: "d",
     least: Bound { length: Millimetres.units(least), requirement: "a" },
     most: Bound { length: Millimetres.units(most), requirement: "b" },
+    must_be_positive,
   }
 
   for unit in Unit.all {
@@ -280,7 +282,10 @@ test "bounds read back rounded inward, and a length is only offered if both allo
 
     ending = if least > most {
       "No length works.\n"
-    } else if printed_excess(low, most, scale) > 0 {
+    } else if must_be_positive and most <= 0 {
+      "No diameter above zero works.\n"
+    } else if printed_excess(low, most, scale) > 0
+        or (must_be_positive and printed_excess(high, 0, scale) == 0) {
       "No length with so few places works.\n"
     } else {
       ""

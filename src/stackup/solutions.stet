@@ -16,6 +16,10 @@ pub data Solution {
   // The requirements whose ends no chain joins, in order. A forgotten dimension may be all that
   // keeps one of them from tightening the bounds.
   unconnected: List<Text> = [],
+
+  // The dimension is a half whose diameter is above zero, so only a length above zero will do. The
+  // bounds leave that out, and `outcome` takes it in.
+  must_be_positive: Bool = false,
 }
 
 // `requirement` is the first that sets this bound. If it ends in half a picometre, `length` is
@@ -77,6 +81,11 @@ pub fn solve(drawing: Drawing, name: Str) -> Solution fails UnknownDimension | T
     result.least?.unrounded is none and result.most?.unrounded is none
   }
 
+  claim if succeeds {
+    result.must_be_positive
+      == dimensions.any(it => it.name == name and it.is_half and it.span.nominal > 0)
+  }
+
   // Every requirement that can't be judged is named, whichever dimension is asked about.
   claim if succeeds {
     result.unconnected
@@ -111,6 +120,7 @@ pub fn solve(drawing: Drawing, name: Str) -> Solution fails UnknownDimension | T
     least: to_bound(least, :ceiling),
     most: to_bound(most, :floor),
     unconnected: unconnected.map(it => it.name),
+    must_be_positive: dimension.is_half and dimension.span.nominal > 0,
   }
 }
 
@@ -199,34 +209,48 @@ fn allowed_lengths(
   (shorter.map(room => nominal - factor * room), longer.map(room => nominal + factor * room))
 }
 
-// `unconnected` means that the bounds leave a length, but some requirement couldn't be judged.
-pub type Outcome = works | too_few_places | no_length_works | unconnected
+pub type Outcome =
+  | works
+  | too_few_places
+  | no_length_works
+  | no_diameter_works  // The bounds don't cross, but leave no diameter above zero.
+  | unconnected        // They leave a length, but some requirement couldn't be judged.
 
 // Says whether the bounds leave a length that can be written at this scale.
 pub fn Solution.outcome(self, scale: Scale) -> Outcome {
   spec low = @least?.exact_length()
   spec high = @most?.exact_length()
+  spec bounds_cross = low is some(least) and high is some(most) and least.halves > most.halves
 
-  claim (result is :no_length_works)
-    == (low is some(least) and high is some(most) and least.halves > most.halves)
+  claim (result is :no_length_works) == bounds_cross
+  claim (result is :no_diameter_works)
+    == (not bounds_cross and @must_be_positive and high is some(most) and most.halves <= 0)
 
-  // Either both rounded bounds are within the exact ones, or no figure of this scale is.
-  claim if low is some(least) and high is some(most) {
-    if result is :works | :unconnected {
-      scale.is_between(least, least.round_up(scale).digits, most)
-        and scale.is_between(least, most.round_down(scale).digits, most)
-    } else {
-      every digits: i128 { not scale.is_between(least, digits, most) }
-    }
+  // Either the rounded bounds are within the exact ones, or no figure that will do is.
+  claim if result is :works | :unconnected {
+    (low is not some(least) or @allows_figure(least.round_up(scale).digits, scale))
+      and (high is not some(most) or @allows_figure(most.round_down(scale).digits, scale))
+      and (not @must_be_positive or @allows_a_positive_figure(scale))
   } else {
-    result is :works | :unconnected
+    every digits: i128 {
+      not @allows_figure(digits, scale) or (@must_be_positive and digits <= 0)
+    }
   }
 
   claim if @unconnected.is_empty() { result is not :unconnected } else { result is not :works }
 
-  if @least?.exact_length() is some(least) and @most?.exact_length() is some(most) {
-    if least.halves > most.halves { return :no_length_works }
-    if least.round_up(scale).digits > most.round_down(scale).digits { return :too_few_places }
+  if @most?.exact_length() is some(most) {
+    least = @least?.exact_length()
+    longest = most.round_down(scale).digits
+    if least is some(length) and length.halves > most.halves { return :no_length_works }
+    if @must_be_positive and most.halves <= 0 { return :no_diameter_works }
+    if least is some(length) and length.round_up(scale).digits > longest { return :too_few_places }
+    if @must_be_positive and longest == 0 { return :too_few_places }
+  }
+
+  // With no most, any figure that's long enough will do.
+  prove if high is none {
+    @allows_figure(max(1, low?.round_up(scale).digits else 1), scale)
   }
 
   if @unconnected.is_empty() { :works } else { :unconnected }

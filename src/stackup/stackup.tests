@@ -66,6 +66,7 @@ test "a half dimension is halved in a gap and a finding, and solved for as a who
     dimension: name,
     least: Bound { length: Millimetres.units(least * 1_000_000), requirement: "film" },
     most: Bound { length: Millimetres.units(most * 1_000_000), requirement: "film" },
+    must_be_positive: true,
   }
 }
 
@@ -235,5 +236,7 @@ test "bounds match trying every length" (
     if worst_margin(sketches, limit) is none { unconnected.push_unique(limit.requirement) }
   }
 
-  expect solve(drawing, "d{index}") == Solution { dimension: "d{index}", least, most, unconnected }
+  must_be_positive = sketches[index].is_half and sketches[index].length > 0
+  expect solve(drawing, "d{index}")
+    == Solution { dimension: "d{index}", least, most, unconnected, must_be_positive }
 }
