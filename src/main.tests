@@ -557,3 +557,39 @@ test "the limit of 9,000 km applies to a gap's halves, and to a bound's whole di
       == refusal(2, "the bound for 'r' {too_long}")
   })
 }
+
+const bought_pin = """
+  units mm
+  features floor rim tip
+  dimension depth floor -> rim 10.5 +0.2 0
+  dimension pin floor -> tip 0.42 ±0.005 in
+  require recess tip -> rim min 0.1 max 1
+
+  """
+
+test "solve answers in the unit of the dimension's line, with that unit's places" with scenarios {
+  with_tool(() => {
+    expect run_with(bought_pin, [], "solve d.txt pin")
+      == printed(0, ["at least 0.3869 in, for recess", "at most 0.4044 in, for recess"])
+    expect run_command("solve d.txt pin --places 2")
+      == printed(0, ["at least 0.39 in, for recess", "at most 0.40 in, for recess"])
+    expect run_command("solve d.txt depth")
+      == printed(0, ["at least 10.895 mm, for recess", "at most 11.341 mm, for recess"])
+  })
+}
+
+test "--unit comes before the line's unit, and gap and check keep the drawing's" with scenarios {
+  drawing = """
+    units mm
+    features a b c
+    dimension bore a -> b 10 ±0.1
+    dimension offset a -> c 40 ±5 thou
+
+    """
+  with_tool(() => {
+    expect run_with(drawing, ["play c -> b min 11 max 12"], "solve d.txt offset --unit mm")
+      == printed(0, ["at least -1.773 mm, for play", "at most -1.227 mm, for play"])
+    expect run_command("gap d.txt a c").stdout.starts_with("Gap from a to c, in millimetres\n")
+    expect run_command("check d.txt").stdout.contains(" 8.757 to 9.211 mm,")
+  })
+}
