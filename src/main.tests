@@ -593,3 +593,33 @@ test "--unit comes before the line's unit, and gap and check keep the drawing's"
     expect run_command("check d.txt").stdout.contains(" 8.757 to 9.211 mm,")
   })
 }
+
+// Any line may have a unit of its own, and the requirement has the same name as the dimension.
+data MixedUnits { drawing: Unit, pin: Unit?, depth: Unit?, required: Unit?, is_half: Bool }
+
+fn symbol_of(unit: Unit?) -> Str { unit?.symbol else "" }
+
+fn MixedUnits.text(self, pin_length: Str) -> Text {
+  half = if @is_half { "half" } else { "" }
+  """
+    units {@drawing}
+    features floor rim tip
+    dimension pin floor -> tip {half} {pin_length} ±0 {symbol_of(@pin)} # in
+    dimension depth floor -> rim 1000 ±0 {symbol_of(@depth)}
+    require pin tip -> rim min -900 max 0.5 {symbol_of(@required)}
+    """
+}
+
+test "a figure that's copied onto its line meets the requirement, whatever the units are" (
+  units: MixedUnits,
+) with scenarios {
+  with_tool(() => {
+    write_file("d.txt", units.text("1"))
+    solved = run_command("solve d.txt pin")
+    expect solved.exit_code == 0 and solved.stdout.lines().size == 2
+    for line in solved.stdout.lines() {
+      write_file("d.txt", units.text(line.words().list()[2]))
+      expect run_command("check d.txt").exit_code == 0
+    }
+  })
+}
