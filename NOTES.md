@@ -35,6 +35,6 @@ None.
 - The library's records may gain fields, each with a default, and its sets of cases may grow. So a caller's pattern for a record should have `..`, and its `match` an `else`.
 - While a requirement is unconnected, a solution's `outcome` is `unconnected` where it would be `works`. If the bounds leave no length, it says that instead.
 - Whether a margin or a bound is beyond 9,000 km goes by its exact value. One that isn't printed, because another is tighter, may be any size.
-- Unless `--places` is given, figures have 1 decimal place in `um` and `thou`, 3 in `mm`, 4 in `cm` and `in`, and 6 in `m`.
+- Unless `--places` is given, the unit that's printed sets the places: 1 in `um` and `thou`, 3 in `mm`, 4 in `cm` and `in`, and 6 in `m`.
 - A report says that it's rounded exactly when some figure in it is, even if that's only in a link.
 - Nominal values are shown rounded to the nearest figure. Each row is rounded by itself, so the rows that are shown may not add up to the total in the last place.

@@ -33,12 +33,12 @@ The figures are the smallest and largest gap. The margin is how far they stay in
 `solve` says what a dimension's intended length may be, with its deviations and all other dimensions unchanged:
 
     $ tmp/main solve examples/gearbox.txt spacer
-    at least 25.341 mm, for end_play
-    at most 25.649 mm, for reach
+    at least 0.9977 in, for end_play
+    at most 1.0098 in, for reach
 
 The bounds come from the requirements whose chains follow that dimension, and it says so if there are none. Each line names the first requirement that sets that bound. The least is rounded up and the most down. If they cross, it adds `No length works.`, or `No length with so few places works.` if only rounding made them cross. Last, it lists every requirement that's `UNCONNECTED`, as `check` does, since a forgotten dimension can make any length look safe.
 
-Both take `--unit` and `--places`. With `solve`, the figures are in the unit that's printed, which may not be the one on the dimension's own line.
+Both take `--unit` and `--places`. Without `--unit`, `check` answers in the drawing's unit, as `gap` does. `solve` answers in the unit of the dimension's own line, or the drawing's if the line has none, so that a figure can be copied onto that line.
 
 ### Half of a diameter
 If a chain runs from the centre of a hole or shaft to its wall, write `half` and then the diameter, just as the drawing gives it:
@@ -136,7 +136,7 @@ Gaps, margins and bounds are exact, unless a half dimension leaves half a picome
 
 Before you use a `Solution`'s bounds, see that its `outcome` is `works`. It isn't if they leave no length, or no diameter above zero for one that's above zero now, or if any requirement is unconnected, and `unconnected` names those. `report_findings` and `report_solution` give the command's lines.
 
-`Drawing.new` fails with a `Rejection`, `gap` with a `NoGap`, `add_requirement` with a `BadRequirement`, `check` with a `TooLong`, and `solve` with that or an `UnknownDimension`. `Sheet.read(text)` reads the file format, and can also fail with a `BadLine`. Checking a drawing takes time about in proportion to its size, and a gap in proportion to its chain. A million dimensions take a few seconds and about 700 MB. `check` and `solve` trace every requirement's chain, at about a second for each 2 to 6 million links.
+`Drawing.new` fails with a `Rejection`, `gap` with a `NoGap`, `add_requirement` with a `BadRequirement`, `check` with a `TooLong`, and `solve` with that or an `UnknownDimension`. `Sheet.read(text)` reads the file format, and can also fail with a `BadLine`. `sheet.unit_of(name)` is the unit of a dimension's line. Checking a drawing takes time about in proportion to its size, and a gap in proportion to its chain. A million dimensions take a few seconds and about 700 MB. `check` and `solve` trace every requirement's chain, at about a second for each 2 to 6 million links.
 
 ## What's proved, and what isn't
 The proofs cover the working out, from a drawing's values to the exact answers. **Reading a file's numbers, and putting the answers on the page, are only tested.** When you use the command, every rule below relies on those two steps.

@@ -10,18 +10,26 @@ import ./stackup/stackup {
 type Command =
   | check(file: cli.File, Display)  // check for over-dimensioning, and judge each requirement
   | gap(file: cli.File, from: Text, to: Text, Display)  // find the smallest and largest gap
-  | solve(file: cli.File, dimension: Text, Display)  // find the lengths that meet the requirements
+  // find the lengths that meet the requirements
+  | solve(file: cli.File, dimension: Text, SolveDisplay)
 
 data Display {
   unit: Unit?,      // um, mm, cm, m, thou or in (default: the drawing's)
   places: Places?,  // decimal places (default: 3 for mm, 4 for in)
 }
 
+// The same options, with the help that's true of `solve`.
+data SolveDisplay {
+  unit: Unit?,      // um, mm, cm, m, thou or in (default: that of the dimension's line)
+  places: Places?,  // decimal places (default: 3 for mm, 4 for in)
+}
+
 Command is cli.Cli
+SolveDisplay is cli.Cli { unit as "--unit UNIT", places as "--places" }
 Display is cli.Cli { unit as "--unit UNIT", places as "--places" }
 
-fn Display.scale(self, sheet: Sheet) -> Scale {
-  unit = @unit else sheet.unit
+fn Display.scale(self, default_unit: Unit) -> Scale {
+  unit = @unit else default_unit
   Scale { unit, places: @places else unit.usual_places }
 }
 
@@ -47,7 +55,7 @@ fn check(file: cli.File, display: Display) -> Exit {
   sheet = Sheet.read(io.read_text(file.path()))
   findings = stackup.check(sheet.drawing)
   count = sheet.drawing.dimensions().size.with_noun("dimension", "dimensions")
-  lines = stackup.report_findings(findings, display.scale(sheet))
+  lines = stackup.report_findings(findings, display.scale(sheet.unit))
   io.write_stdout("No feature is over-dimensioned ({count}).\n{lines}")
   if findings.any(finding => finding.verdict is :unconnected) { return :unconnected }
   if findings.any(finding => finding.verdict is :not_met(_, _)) { :not_met } else { :success }
@@ -65,7 +73,7 @@ fn show_gap(file: cli.File, from: Str, to: Str, display: Display) -> Exit {
 
   sheet = Sheet.read(io.read_text(file.path()))
   gap = stackup.gap(sheet.drawing, from, to)
-  io.write_stdout(stackup.report(gap, display.scale(sheet)))
+  io.write_stdout(stackup.report(gap, display.scale(sheet.unit)))
   if gap.fit().can_overlap { :can_overlap } else { :success }
 }
 
@@ -90,7 +98,7 @@ fn solve(file: cli.File, dimension: Str, display: Display) -> Exit {
 
   sheet = Sheet.read(io.read_text(file.path()))
   solution = stackup.solve(sheet.drawing, dimension)
-  scale = display.scale(sheet)
+  scale = display.scale(sheet.unit_of(dimension))
   io.write_stdout(stackup.report_solution(solution, scale))
   if not solution.unconnected.is_empty() { return :unconnected }
   if solution.outcome(scale) is :works { :success } else { :no_length }
@@ -112,7 +120,8 @@ fn run() -> Exit {
   match command {
     :check(file, display) => check(file, display)
     :gap(file, from, to, display) => show_gap(file, from, to, display)
-    :solve(file, dimension, display) => solve(file, dimension, display)
+    :solve(file, dimension, SolveDisplay { unit, places }) =>
+      solve(file, dimension, Display { unit, places })
   }
 }
 

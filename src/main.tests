@@ -159,6 +159,7 @@ test "help exits with 0, and a mistake in the command with 2" with scenarios {
 
       """
     expect run_command("check --help") == CommandResult { stdout }
+    expect run_command("solve --help").stdout.contains("(default: that of the dimension's line)")
     expect run_command("check pocket --fast") == refusal(2, "unknown option --fast (see --help)")
   })
 }
@@ -261,8 +262,8 @@ test "solve names the requirement that sets each bound, and no other that's conn
       "vent shoulder -> breather min 1",
     ]
     expect run_with(gearbox, required, "solve d.txt spacer") == printed(4, [
-      "at least 25.341 mm, for play",
-      "at most 25.649 mm, for reach",
+      "at least 0.9977 in, for play",
+      "at most 1.0098 in, for reach",
       "vent: UNCONNECTED",
     ])
   })

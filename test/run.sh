@@ -22,6 +22,8 @@ cp "$(dirname "$0")/../examples/gearbox.txt" .
 expect_exit 0 check gearbox.txt
 expect_line out '^end_play: met, 0\.499 to 1\.141 mm, margin 0\.059$'
 expect_exit 0 solve gearbox.txt spacer
+expect_line out '^at most 1\.0098 in, for reach$'
+expect_exit 0 solve gearbox.txt spacer --unit mm
 expect_line out '^at most 25\.649 mm, for reach$'
 expect_exit 0 gap gearbox.txt bearing2_face cover_lip
 expect_line out '^total .* 0\.600 +0\.499 +1\.141$'

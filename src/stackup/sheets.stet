@@ -11,8 +11,12 @@ import ./drawings { Drawing, Rejection }
 import ./lengths { Length, Number, Unit }
 import ./requirements { BadRequirement, Requirement }
 
-// A drawing, and the unit that it's drawn in.
-pub data Sheet { drawing: Drawing, unit: Unit }
+// A drawing, and the unit that it's drawn in. `other_units` has the unit of each dimension whose
+// line is in a different one, by name.
+pub data Sheet { drawing: Drawing, unit: Unit, other_units: Map<Text, Unit> = Map() }
+
+// Returns the unit in which the named dimension's line is read.
+pub fn Sheet.unit_of(self, dimension: Str) -> Unit { @other_units.get(dimension) else @unit }
 
 pub data BadLine { number: Int, mistake: Mistake }
 
@@ -93,7 +97,11 @@ pub fn Sheet.read(text: Str) -> Sheet fails BadLine | Rejection {
     fail rejection
   }
 
-  Sheet { drawing: with_requirements(drawing, draft.required), unit }
+  Sheet {
+    drawing: with_requirements(drawing, draft.required),
+    unit,
+    other_units: draft.other_units,
+  }
 }
 
 fn with_requirements(take drawing: Drawing, required: [RequireLine]) -> Drawing {
@@ -162,6 +170,7 @@ type Draft {
   unit: Unit? = none,
   features: List<Text> = [],
   dimensions: List<Dimension> = [],
+  other_units: Map<Text, Unit> = Map(),
   required: List<RequireLine> = [],
 }
 
@@ -179,7 +188,11 @@ fn Draft.add(edit self, number: Int, words: [Str]) {
   match keyword {
     "units" => fail Mistake.repeated_units
     "features" => for name in words[1..] { @features.push(name) }
-    "dimension" => @dimensions.push(read_dimension(words[1..], unit))
+    "dimension" => {
+      (dimension, line_unit) = read_dimension(words[1..], unit)
+      if line_unit != unit { @other_units[dimension.name] = line_unit }
+      @dimensions.push(dimension)
+    }
     "require" =>
       @required.push(RequireLine { number, requirement: read_requirement(words[1..], unit) })
     else => fail Mistake.unknown_statement(keyword)
@@ -190,13 +203,14 @@ fn read_unit(symbol: Str) -> Unit {
   Unit.from_symbol(symbol) else fail Mistake.unknown_unit(symbol)
 }
 
-fn read_dimension(words: [Str], sheet_unit: Unit) -> Dimension {
+// Returns the dimension, and the unit that its line is in.
+fn read_dimension(words: [Str], sheet_unit: Unit) -> (Dimension, Unit) {
   [name, from, "->", to, next, ..] = words else fail Mistake.malformed_dimension
   is_half = next == "half"
   size = if is_half { words[5..] } else { words[4..] }
   nominal = size.first() else fail Mistake.malformed_dimension
   (tolerance, unit) = split_off_unit(size[1..], sheet_unit)
-  Dimension { name, from, to, span: read_span(nominal, tolerance, unit), is_half }
+  (Dimension { name, from, to, span: read_span(nominal, tolerance, unit), is_half }, unit)
 }
 
 fn read_requirement(words: [Str], sheet_unit: Unit) -> Requirement {

@@ -27,6 +27,12 @@ test "a dimension's own unit covers its length and its tolerance" {
   expect span_of("500 ±5 thou") == Span { nominal: 12.7, smallest: 12.573, largest: 12.827 }
 }
 
+test "a sheet knows the unit of each dimension's line" {
+  lines = "features c d\ndimension p a -> b 1 ±0 in\ndimension q b -> c 1 ±0 mm\n"
+  sheet = Sheet.read("{heading}{lines}dimension r c -> d 1 ±0\nrequire r a -> d min 1 um")
+  expect ["p", "q", "r"].map(name => sheet.unit_of(name)) == [:inch, :millimetre, :millimetre]
+}
+
 test "comments, blank lines, tabs, CR LF and a byte-order mark are accepted" {
   sheet = Sheet.read(
     "\u{feff}# a part\r\n\r\nunits in # usual\r\n\tdimension d\thole#1 -> é 1 ±0 #x\r\nfeatures é\r\nfeatures hole#1"
