@@ -85,6 +85,50 @@ test "half a picometre decides the fit and the verdict, and two halves make a wh
   expect finding.measurement()?.margin == ExactLength { halves }
 }
 
+// Half of the hole is 1.0000000005, and the wall is 1 beyond that.
+fn odd_hole() -> Drawing {
+  Sheet.read("""
+    units mm
+    features axis edge wall
+    dimension hole axis -> edge half 2.000000001 ±0
+    dimension rest edge -> wall 1 ±0
+    require r axis -> wall min 0 max 3
+    """).drawing
+}
+
+const fine = Scale { unit: :millimetre, places: 10 }
+const overlap = Span { nominal: -1, smallest: -1, largest: -1 }
+
+test "a copy of a gap follows its new values, and the original keeps its half picometre" {
+  found = gap(odd_hole(), "axis", "edge")
+  expect report(found, fine).contains("edge  1.0000000005  1.0000000005  1.0000000005\n\nAlways")
+
+  changed = Gap { ..found, span: overlap }
+  expect changed.fit() == :always_overlaps
+  expect report(changed, fine).contains("-1.0000000000  -1.0000000000  -1.0000000000\n\nALWAYS")
+}
+
+test "so does a copy of a finding" {
+  found = check(odd_hole())[0]
+  expect report_findings([found, Finding { ..found, verdict: :not_met(overlap, -1) }], fine) == """
+    r: met, 2.0000000005 to 2.0000000005 mm, margin 0.9999999995
+    r: FAILS, -1.0000000000 to -1.0000000000 mm, margin -1.0000000000
+
+    """
+}
+
+test "so does a copy of a bound" {
+  found = solve(odd_hole(), "rest")
+  most = found.most else panic("the requirement has a max")
+  expect report_solution(found, fine).ends_with("at most 1.9999999995 mm, for r\n")
+  expect report_solution(Solution { ..found, most: Bound { ..most, length: -2 } }, fine) == """
+    at least -1.0000000005 mm, for r
+    at most -2.0000000000 mm, for r
+    No length works.
+
+    """
+}
+
 // These drawings are small, so that ties and exact fits are common. Feature n is dimensioned from
 // an earlier one, unless the branches run out first.
 type Corner = Int where 0 <= it < 5
