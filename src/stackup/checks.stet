@@ -17,6 +17,14 @@ pub data Measurement { gap: ExactSpan, margin: ExactLength }
 
 // Returns the exact gap and margin, or none if the requirement is unconnected.
 pub fn Finding.measurement(self) -> Measurement? {
+  // This holds for every Finding, even one that a caller has built or changed.
+  claim match @verdict {
+    :met(gap, margin) | :not_met(gap, margin) => result is some(exact)
+      and exact.gap.rounded() == gap
+      and exact.margin.halves.floor_div(2) == margin.units
+    :unconnected => result is none
+  }
+
   match @verdict {
     :met(gap, margin) | :not_met(gap, margin) => @unrounded
       else Measurement { gap: gap.exact(), margin: lengths.exact(margin) }

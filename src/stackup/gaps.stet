@@ -8,7 +8,12 @@ import ./drawings { Drawing }
 // picometre, `span` is rounded outward, and `unrounded` has the exact values.
 pub data Gap { from: Text, to: Text, links: List<Link>, span: Span, unrounded: ExactSpan? = none }
 
-pub fn Gap.exact_span(self) -> ExactSpan { @unrounded else @span.exact() }
+pub fn Gap.exact_span(self) -> ExactSpan {
+  // This holds for every Gap, even one that a caller has built or changed.
+  claim result.rounded() == @span
+
+  @unrounded else @span.exact()
+}
 
 // Why a question has no answer.
 pub type NoGap = unknown_feature(Text) | unconnected(from: Text, to: Text) | too_long
@@ -90,6 +95,9 @@ pub fn Gap.fit(self) -> Fit {
   claim result.can_overlap == (@exact_span().smallest.halves < 0)
   claim (result is :always_clear) == (@exact_span().smallest.halves > 0)
   claim (result is :always_overlaps) == (@exact_span().largest.halves < 0)
+
+  // A gap whose smallest value is negative is never called clear, whoever made it.
+  claim result.can_overlap == (@span.smallest < 0)
 
   span = @exact_span()
   if span.smallest.halves > 0 { return :always_clear }

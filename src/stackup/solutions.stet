@@ -26,7 +26,12 @@ pub data Solution {
 // rounded inward, and `unrounded` has the exact value.
 pub data Bound { length: Length, requirement: Text, unrounded: ExactLength? = none }
 
-pub fn Bound.exact_length(self) -> ExactLength { @unrounded else exact(@length) }
+pub fn Bound.exact_length(self) -> ExactLength {
+  // It's within half a picometre of `length`, even if a caller has built or changed the Bound.
+  claim 2 * @length.units - 1 <= result.halves <= 2 * @length.units + 1
+
+  @unrounded else exact(@length)
+}
 
 pub data UnknownDimension { name: Text }
 
