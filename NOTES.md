@@ -17,6 +17,7 @@ None.
 11. A drawing with no `half` dimension gets the same answers as it did before there were any, except where the owner has since asked for a change.
 12. `solve` never exits with 0 while a requirement is unconnected.
 13. If my diameter is above zero, `solve` only exits with 0 when a figure above zero lies within its bounds.
+14. A gap whose smallest value is negative is never called clear.
 
 ## Other rules that a user would notice
 - A loop rejects the whole drawing, even if no gap or requirement passes through it.
@@ -33,6 +34,7 @@ None.
 - Whether a diameter is above zero goes by its intended length, whatever its deviations are.
 - Halving never rounds or refuses a diameter, even one that's an odd number of picometres. Figures, verdicts and the limit of 9,000 km all go by the exact half.
 - The library's records may gain fields, each with a default, and its sets of cases may grow. So a caller's pattern for a record should have `..`, and its `match` an `else`.
+- A `Bound` doesn't know which way it was rounded, so a copy keeps its exact value if its `length` is moved to the whole picometre on the other side of that.
 - While a requirement is unconnected, a solution's `outcome` is `unconnected` where it would be `works`. If the bounds leave no length, it says that instead.
 - Whether a margin or a bound is beyond 9,000 km goes by its exact value. One that isn't printed, because another is tighter, may be any size.
 - Unless `--places` is given, the unit that's printed sets the places: 1 in `um` and `thou`, 3 in `mm`, 4 in `cm` and `in`, and 6 in `m`.

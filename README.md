@@ -132,7 +132,7 @@ diameter = Span.toleranced(20, over: 0.021, under: 0)
 bore = Dimension { name: "bore", from: "axis", to: "wall", span: diameter, is_half: true }
 ```
 
-Gaps, margins and bounds are exact, unless a half dimension leaves half a picometre, which a `Length` can't hold. Then a span is rounded outward to whole picometres, a margin down and a bound inward. `Gap.exact_span()`, `Link.exact_contribution()`, `Finding.measurement()` and `Bound.exact_length()` always give the exact values, counted in half-picometres. Verdicts and reports go by those.
+Gaps, margins and bounds are exact, unless a half dimension leaves half a picometre, which a `Length` can't hold. Then a span is rounded outward to whole picometres, a margin down and a bound inward. `Gap.exact_span()`, `Link.exact_contribution()`, `Finding.measurement()` and `Bound.exact_length()` always give the exact values, counted in half-picometres. Verdicts and reports go by those. If you copy an answer and change its span, margin or length, they go by your new values. The field `unrounded` only counts while it rounds to them.
 
 Before you use a `Solution`'s bounds, see that its `outcome` is `works`. It isn't if they leave no length, or no diameter above zero for one that's above zero now, or if any requirement is unconnected, and `unconnected` names those. `report_findings` and `report_solution` give the command's lines.
 

@@ -15,7 +15,11 @@ pub type Verdict = met(gap: Span, margin: Length) | not_met(gap: Span, margin: L
 
 pub data Measurement { gap: ExactSpan, margin: ExactLength }
 
-// Returns the exact gap and margin, or none if the requirement is unconnected.
+// Returns the gap and margin as a verdict holds them.
+fn Measurement.rounded(self) -> (Span, Length) { (@gap.rounded(), @margin.to_length(:floor)) }
+
+// Returns the exact gap and margin, or none if the requirement is unconnected. In a copy whose
+// verdict has been given other values, `unrounded` is out of date, and is ignored.
 pub fn Finding.measurement(self) -> Measurement? {
   // This holds for every Finding, even one that a caller has built or changed.
   claim match @verdict {
@@ -26,8 +30,10 @@ pub fn Finding.measurement(self) -> Measurement? {
   }
 
   match @verdict {
-    :met(gap, margin) | :not_met(gap, margin) => @unrounded
-      else Measurement { gap: gap.exact(), margin: lengths.exact(margin) }
+    :met(gap, margin) | :not_met(gap, margin) => {
+      if @unrounded is some(exact) and exact.rounded() == (gap, margin) { return exact }
+      Measurement { gap: gap.exact(), margin: lengths.exact(margin) }
+    }
     :unconnected => none
   }
 }
@@ -87,15 +93,12 @@ fn judge(drawing: Drawing, requirement: Requirement) -> Finding {
   gap = chains.total(links) else fail TooLong { requirement: name, quantity: :gap }
   margin = lengths.from_halves(least_room(requirement, gap))
     else fail TooLong { requirement: name, quantity: :margin }
-  (span, room) = (gap.rounded(), margin.to_length(:floor))
+  exact = Measurement { gap, margin }
+  (span, room) = exact.rounded()
   Finding {
     requirement: name,
     verdict: if margin.halves >= 0 { :met(span, room) } else { :not_met(span, room) },
-    unrounded: if gap.is_whole() and margin.is_whole() {
-      none
-    } else {
-      Measurement { gap, margin }
-    },
+    unrounded: if gap.is_whole() and margin.is_whole() { none } else { exact },
   }
 }
 

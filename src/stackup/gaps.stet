@@ -8,11 +8,12 @@ import ./drawings { Drawing }
 // picometre, `span` is rounded outward, and `unrounded` has the exact values.
 pub data Gap { from: Text, to: Text, links: List<Link>, span: Span, unrounded: ExactSpan? = none }
 
+// In a copy whose `span` has been changed, `unrounded` is out of date, and is ignored.
 pub fn Gap.exact_span(self) -> ExactSpan {
   // This holds for every Gap, even one that a caller has built or changed.
   claim result.rounded() == @span
 
-  @unrounded else @span.exact()
+  if @unrounded is some(exact) and exact.rounded() == @span { exact } else { @span.exact() }
 }
 
 // Why a question has no answer.

@@ -26,11 +26,13 @@ pub data Solution {
 // rounded inward, and `unrounded` has the exact value.
 pub data Bound { length: Length, requirement: Text, unrounded: ExactLength? = none }
 
+// In a copy whose `length` is no longer next to it, `unrounded` is out of date, and is ignored.
 pub fn Bound.exact_length(self) -> ExactLength {
   // It's within half a picometre of `length`, even if a caller has built or changed the Bound.
   claim 2 * @length.units - 1 <= result.halves <= 2 * @length.units + 1
 
-  @unrounded else exact(@length)
+  whole = exact(@length)
+  if @unrounded is some(fine) and (fine.halves - whole.halves).abs() <= 1 { fine } else { whole }
 }
 
 pub data UnknownDimension { name: Text }
