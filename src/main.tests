@@ -624,3 +624,19 @@ test "a figure that's copied onto its line meets the requirement, whatever the u
     }
   })
 }
+
+test "a refusal blames the word that's wrong, or gives the line's form" with scenarios {
+  (line, message) = each(
+    ("dimension e b -> c 10 ±0.1 µm", "'µm' isn't one of the units um, mm, cm, m, thou, in"),
+    ("require r a -> b min 1 µm", "'µm' isn't one of the units um, mm, cm, m, thou, in"),
+    (
+      "require r a -> b min 1 max",
+      "expected 'require NAME FROM -> TO', and then 'min X', 'max Y' or 'min X max Y'",
+    ),
+    ("dimension e b -> c half", "expected 'dimension NAME FROM -> TO [half] LENGTH TOLERANCE'"),
+  )
+  with_tool(() => {
+    write_file("d.txt", "units mm\nfeatures a b c\ndimension d a -> b 10 ±0.1\n{line}\n")
+    expect run_command("check d.txt") == refusal(2, "line 4: {message}")
+  })
+}
