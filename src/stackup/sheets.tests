@@ -313,6 +313,45 @@ test "a requirement's limits are never guessed or rounded" {
   expect mistake_in_limits("min 0 max 9000001 m") == :inexact_number("9000001")
 }
 
+// Lines that are whole, and may go on only with a unit.
+const whole_lines: List<Text> = [
+  "dimension d a -> b 10 ±0.1",
+  "dimension d a -> b 10 +-0",
+  "dimension d a -> b half 10 +/-.1",
+  "dimension d a -> b 10 +0.3 -0.1",
+  "dimension d a -> b half -1e1 0 -0.1",
+  "dimension d a -> b 10 +0.3 0.0",
+  "require r a -> b min 1",
+  "require r a -> b max -1.5",
+  "require r a -> b min -1 max +2",
+]
+
+const stray_words: List<Text> = ["µm", "mm²", "\"", "in.", "MM", "2", "-0.2", "±1", "min", "max"]
+
+test "whatever word follows a whole line is taken for its unit" (drawn: Text) {
+  for word in stray_words + drawn.words().map(word => Text(word)) {
+    if word.starts_with("#") or has_stray_break("a{word}a") { continue }
+    for line in whole_lines {
+      expect mistake_in("{heading}{line} {word}")
+        == if Unit.from_symbol(word) is not none {
+          none
+        } else if line.ends_with("min 1") and word == "max" {
+          (3, :malformed_requirement)
+        } else {
+          (3, :unknown_unit(word))
+        }
+    }
+  }
+}
+
+test "a line that lacks its last number, or has a word before its unit, is told the form" {
+  line = each(whole_lines)
+  is_dimension = line.starts_with("dimension")
+  form = if is_dimension { Mistake.malformed_tolerance } else { Mistake.malformed_requirement }
+  for word in stray_words { expect mistake_in("{heading}{line} {word} mm") == (3, form) }
+  expect mistake_in("{heading}{line.cut_last(' ').0}") == (3, form)
+}
+
 test "a bad requirement is a mistake on its line, even in an over-dimensioned drawing" {
   (words, fault) = each(
     ("first b -> a max 1", Fault.repeated_name),
