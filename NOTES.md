@@ -24,6 +24,7 @@ None.
 - A rejection gives the whole loop for the first dimension that closes one, in the drawing's order. Later dimensions that close loops are only named.
 - A dimension may only end at declared features, so that a misspelled name can't hide a loop. The declaration may come later in the file.
 - A bad requirement is reported as a mistake in the file, even if the drawing is also over-dimensioned.
+- A last word that follows a whole tolerance or whole limits is refused as an unknown unit, even if it's a number, as in `min 1 000`. So is a `min` or `max` there, except in `min X max`. That, and any other limits that stop at `min` or `max`, are told the form of a requirement.
 - Names are compared exactly, case included. No two features share a name, and nor do two dimensions.
 - A dimension from a feature to itself is a mistake in the file, and doesn't count as over-dimensioning.
 - A length may be zero or negative, and both of its limits may lie on one side of it.

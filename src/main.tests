@@ -136,7 +136,7 @@ test "any other trouble exits with 2" with scenarios {
     write_file("short", pocket + "dimension play tip -> loose")
     write_file("twice", pocket + "features rim")
     expect run_command("check short")
-      == refusal(2, "line 5: expected 'dimension NAME FROM -> TO LENGTH TOLERANCE'")
+      == refusal(2, "line 5: expected 'dimension NAME FROM -> TO [half] LENGTH TOLERANCE'")
     expect run_command("check twice") == refusal(2, "the feature 'rim' is declared twice")
     expect run_command("check x") == refusal(2, "\"x\": no such file or folder")
     expect run_command("gap pocket tip lid") == refusal(2, "the drawing has no feature named 'lid'")

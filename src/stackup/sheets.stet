@@ -45,7 +45,7 @@ fn Mistake.describe(self) -> Text {
     :repeated_units => "the units are already set; to mix them, end a dimension with its own unit"
     :unknown_unit(word) => "'{word}' isn't one of the units {lengths.unit_symbols}"
     :unknown_statement(word) => "expected 'features', 'dimension' or 'require', but found '{word}'"
-    :malformed_dimension => "expected 'dimension NAME FROM -> TO LENGTH TOLERANCE'"
+    :malformed_dimension => "expected 'dimension NAME FROM -> TO [half] LENGTH TOLERANCE'"
     :malformed_tolerance => "expected a tolerance after the length, such as '+-0.1' or '+0.3 -0.1'"
     :not_a_number(word) => "'{word}' isn't a number"
     :inexact_number(word) => "'{word}' is too fine or too large to be held exactly"
@@ -209,13 +209,14 @@ fn read_dimension(words: [Str], sheet_unit: Unit) -> (Dimension, Unit) {
   is_half = next == "half"
   size = if is_half { words[5..] } else { words[4..] }
   nominal = size.first() else fail Mistake.malformed_dimension
-  (tolerance, unit) = split_off_unit(size[1..], sheet_unit)
+  (tolerance, unit) = split_off_unit(size[1..], sheet_unit, is_tolerance)
   (Dimension { name, from, to, span: read_span(nominal, tolerance, unit), is_half }, unit)
 }
 
 fn read_requirement(words: [Str], sheet_unit: Unit) -> Requirement {
   [name, from, "->", to, ..] = words else fail Mistake.malformed_requirement
-  (limits, unit) = split_off_unit(words[4..], sheet_unit)
+  if lacks_last_number(words[4..]) { fail Mistake.malformed_requirement }
+  (limits, unit) = split_off_unit(words[4..], sheet_unit, are_limits)
   match limits {
     ["min", least] => Requirement { name, from, to, min: read_length(least, unit) }
     ["max", most] => Requirement { name, from, to, max: read_length(most, unit) }
@@ -230,10 +231,29 @@ fn read_requirement(words: [Str], sheet_unit: Unit) -> Requirement {
   }
 }
 
-// Returns the words before a line's own unit, if it has one, and the unit that they're in.
-fn split_off_unit(words: [Str], sheet_unit: Unit) -> ([Str], Unit) {
-  if words.last() is some(last) and last.bytes.all(byte => byte.is_letter()) {
-    (words[..words.size - 1], read_unit(last))
+// Says whether the words are a requirement's whole limits, whatever their unit and size.
+fn are_limits(words: [Str]) -> Bool {
+  match words {
+    ["min" | "max", limit] => is_number(limit)
+    ["min", least, "max", most] => is_number(least) and is_number(most)
+    else => false
+  }
+}
+
+// Says whether the limits stop at a "min" or a "max". After whole limits, only the "max" that may
+// follow a min counts, since anything else there can only be a unit.
+fn lacks_last_number(words: [Str]) -> Bool {
+  if words.last() is not some("min" | "max") { return false }
+  words is ["min", _, "max"] or not are_limits(words[..words.size - 1])
+}
+
+// Returns the words before a line's own unit, if it has one, and the unit that they're in. The last
+// word is taken for a unit if it's all letters, or if the words are whole without it.
+fn split_off_unit(words: [Str], sheet_unit: Unit, are_whole: fn([Str]) -> Bool) -> ([Str], Unit) {
+  last = words.last() else return (words, sheet_unit)
+  before = words[..words.size - 1]
+  if last.bytes.all(byte => byte.is_letter()) or are_whole(before) {
+    (before, read_unit(last))
   } else {
     (words, sheet_unit)
   }
@@ -248,32 +268,46 @@ fn read_span(nominal: Str, tolerance: [Str], unit: Unit) -> Span {
 // Returns how far a length may run over and under. There's no default, since a tolerance that was
 // forgotten would make a gap look safer than it is.
 fn read_tolerance(words: [Str], unit: Unit) -> (Length, Length) {
-  if words is [upper, lower] {
+  if words is [upper, lower] and not is_tolerance(words[..1]) {
     return (read_deviation(upper, unit), -read_deviation(lower, unit))
   }
 
   [both] = words else fail Mistake.malformed_tolerance
-  digits = both.strip_prefix("±")
-    else both.strip_prefix("+-")
-    else both.strip_prefix("+/-")
-    else fail Mistake.malformed_tolerance
-  amount = read_length(digits, unit)
+  amount = read_length(after_plus_or_minus(both) else fail Mistake.malformed_tolerance, unit)
   (amount, amount)
 }
 
-// Only zero may go without a sign, since "0.3 0.1" could mean +0.3 -0.1 or +0.3 +0.1.
+// Says whether the words are a whole tolerance, whatever their unit and size.
+fn is_tolerance(words: [Str]) -> Bool {
+  match words {
+    [both] => after_plus_or_minus(both) is some(digits) and is_number(digits)
+    [_, _] => words.all(word => is_number(word) and is_written_as_deviation(word))
+    else => false
+  }
+}
+
+fn after_plus_or_minus(word: Str) -> Str? {
+  word.strip_prefix("±") else word.strip_prefix("+-") else word.strip_prefix("+/-")
+}
+
 fn read_deviation(word: Str, unit: Unit) -> Length {
   deviation = read_length(word, unit)
-  has_sign = word.starts_with("+") or word.starts_with("-")
-  if deviation != 0 and not has_sign { fail Mistake.malformed_tolerance }
-
-  // In "1 000 -0.5", the zeros are the length's thousands.
-  if word.starts_with("000") { fail Mistake.malformed_tolerance }
+  if not is_written_as_deviation(word) { fail Mistake.malformed_tolerance }
   deviation
 }
 
+// Only zero may go without a sign, since "0.3 0.1" could mean +0.3 -0.1 or +0.3 +0.1.
+fn is_written_as_deviation(number: Str) -> Bool {
+  if number.starts_with("+") or number.starts_with("-") { return true }
+
+  // In "1 000 -0.5", the zeros are the length's thousands.
+  Number.read(number) == 0 and not number.starts_with("000")
+}
+
+fn is_number(word: Str) -> Bool { word.to_float() is not none }
+
 fn read_length(word: Str, unit: Unit) -> Length {
-  if word.to_float() is none { fail Mistake.not_a_number(word) }
+  if not is_number(word) { fail Mistake.not_a_number(word) }
   number = Number.read(word) else fail Mistake.inexact_number(word)
   unit.length(number) else fail Mistake.inexact_number(word)
 }

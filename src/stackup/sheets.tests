@@ -56,9 +56,9 @@ fn mistake_in_size(size: Str) -> Mistake? {
 }
 
 test "a size is never guessed or rounded" {
-  expect mistake_in_size(
-    each("10", "10 mm", "10 0.1", "10 +0.1", "10 0.3 0.1", "10 +0.3 -0.1 -0.2")
-  ) == :malformed_tolerance
+  expect mistake_in_size(each("10", "10 mm", "10 0.1", "10 +0.1", "10 0.3 0.1", "10 0.3 0.1 µm"))
+    == :malformed_tolerance
+  expect mistake_in_size("10 +0.3 -0.1 -0.2") == :unknown_unit("-0.2")
   expect mistake_in_size(each("10 -0.1 +0.3", "10 ±-0.1")) == :bad_limits(:limits_crossed)
   expect mistake_in_size("9000000000 ±1") == :bad_limits(:too_long)
   expect mistake_in_size("10,5 ±0.1") == :not_a_number("10,5")
@@ -302,11 +302,13 @@ test "a requirement's limits are never guessed or rounded" {
   expect mistake_in("{heading}require {each("", "r a b min 1", "a -> b min 1", "r a -> min 1")}")
     == (3, :malformed_requirement)
   expect mistake_in_limits(
-    each("", "mm", "1", "MIN 1", "max 2 min 1", "min 1 min 2", "min 1 2", "min 1 mm max 2")
+    each("", "mm", "1", "MIN 1", "max 2 min 1", "min 1 min 2", "min 1 mm max 2")
   ) == :malformed_requirement
-  expect mistake_in_limits(each("min 1 000", "max 1 000 um", "min 1 mm mm", "min max 2"))
+  expect mistake_in_limits(each("max 1 000 um", "min 1 mm mm", "min max 2"))
     == :malformed_requirement
-  expect mistake_in_limits("min 1 max") == :unknown_unit("max")
+  expect mistake_in_limits(each("min", "max", "min max", "min 1 max")) == :malformed_requirement
+  expect mistake_in_limits("min 1 2") == :unknown_unit("2")
+  expect mistake_in_limits("min 1 000") == :unknown_unit("000")
   expect mistake_in_limits("min 1,000") == :not_a_number("1,000")
   expect mistake_in_limits("min ±1") == :not_a_number("±1")
   expect mistake_in_limits("max 0.000000001 in") == :inexact_number("0.000000001")
