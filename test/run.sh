@@ -95,6 +95,18 @@ expect_line out '^total .* 10000\.0000500000 +9950\.0000500000 +10150\.000050000
 expect_exit 0 solve halves.txt d777 --places 9
 expect_line out '^at most 0\.200100001 mm, for whole$'
 
+# The same diameters in inches, with no room for any, and an unconnected requirement for each.
+sed 's/ 0\.1 +.*/ half 0.2 +0.003 -0.001 in/' long.txt > loose.txt
+awk -v n=100000 'BEGIN {
+  print "features loose"
+  for (i = 0; i < n; i++) print "require r" i, "f" i, "-> loose min 0"
+  print "require whole f0 -> f" n, "max 10149 in"
+}' >> loose.txt
+expect_exit 4 solve loose.txt d777
+expect_line out '^at most -1\.8000 in, for whole$'
+expect_line out '^No diameter above zero works\.$'
+[ "$(grep -c ': UNCONNECTED$' out)" = 100000 ]
+
 echo 'dimension overall f0 -> f100000 10000 +300 -100' >> long.txt
 expect_exit 3 check long.txt
 expect_line err "both by 'overall' and by 'd0' \+ 'd1' .* 'd99999'$"
