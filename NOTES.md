@@ -14,7 +14,7 @@ None.
 8. A length meets every requirement that depends on its dimension exactly when it's within the exact bounds, and rounding never offers one outside them.
 9. Adding a valid requirement never changes a gap, or whether a drawing is over-dimensioned.
 10. The bounds that `solve` gives for a `half` dimension are for the whole diameter, and never for its half.
-11. A drawing with no `half` dimension gets the same answers as it did before there were any, except where the owner has since asked for a change.
+11. A drawing with no `half` dimension gets the same answers as it did before there were any, apart from `solve`'s unit and unconnected requirements, and the wording of some refusals.
 12. `solve` never exits with 0 while a requirement is unconnected.
 13. If my diameter is above zero, `solve` only exits with 0 when a figure above zero lies within its bounds.
 14. A gap whose smallest value is negative is never called clear.

@@ -151,14 +151,16 @@ These are proved, for every drawing:
 - **Connections.** Two declared features get an answer exactly when a chain connects them and the gap is within 9,000 km.
 - **Requirements.** `check` judges each requirement, in order. It calls one met exactly when every good part satisfies it, and unconnected exactly when no chain joins its ends. The gap and margin in a finding's `measurement()` are exact. `check` only refuses to answer if a gap or a margin is beyond 9,000 km.
 - **Bounds.** If `solve` answers, a length is within its exact bounds exactly when, with that length on the drawing, every good part satisfies every requirement whose chain follows the dimension. Other requirements may still fail or be unconnected, and the length may be negative, even for a diameter.
-- **Whether a length works.** A solution's `outcome` is that no length works exactly when the exact bounds cross. If they don't, it's that there are too few places exactly when no figure with those places lies between them. Otherwise both rounded bounds are within the exact ones.
+- **Whether a length works.** A solution's `outcome` is that no length works exactly when the exact bounds cross. If they don't, it's that no diameter works exactly when the dimension is a half whose diameter is above zero, and the exact most isn't. Failing that, it's that there are too few places exactly when no figure with those places is within the bounds, counting only figures above zero for such a diameter. Otherwise the rounded bounds are within the exact ones.
+- **Unconnected requirements.** A solution names just those whose ends no chain joins, in order. Its `outcome` is never `works` if there are any.
 - **Halves.** A half dimension contributes exactly half of its length and of each limit, and `solve` bounds its whole diameter. In a drawing with no half dimension, no contribution, gap, margin or bound is rounded to picometres.
 - **Adding a requirement.** `add_requirement` accepts just the valid ones, and changes no gap and no dimension.
 - **No line is passed over.** If a file is accepted, its drawing has one dimension for each line that begins with the word `dimension`, and one requirement for each that begins with `require`. They're in order, and have their lines' names and ends. A dimension is a half exactly when the word after its ends is `half`.
 - **Units.** Converting a number from its unit never rounds it.
 - **Rounding.** The figures that are made for a row of `gap` have the smallest value rounded down, the largest up, and the nominal to the nearest. The smallest has a minus sign exactly when its exact value is negative. The figures that are made for `solve` have the least rounded up, and the most down.
-- **The verdict.** `fit()` follows the exact limits, and `can_overlap` is true exactly when the smallest gap is negative.
-- **Exit codes after an answer.** `gap` chooses 1 if the smallest gap is negative, and 0 otherwise. `check` chooses 0 if every requirement is met, 4 if any is unconnected, and 1 otherwise.
+- **The verdict.** `fit()` follows the exact limits, and `can_overlap` is true exactly when the smallest gap is negative. That holds for a `Gap` that you've built or changed, too.
+- **Changed copies.** The exact values of any `Gap` or `Finding` round to the ones that it holds, and a `Bound`'s is within half a picometre of its `length`.
+- **Exit codes after an answer.** `gap` chooses 1 if the smallest gap is negative, and 0 otherwise. `check` chooses 0 if every requirement is met, 4 if any is unconnected, and 1 otherwise. `solve` chooses 4 exactly when a requirement is unconnected. For a diameter above zero, it only chooses 0 if a figure above zero, in the unit and places that are shown, is within the bounds.
 - **No panics.** `Sheet.read`, `Drawing.new`, `add_requirement`, `gap`, `check`, `solve` and the three reports never panic, and always end. Nor does the command panic. That assumes that memory doesn't run out, which here includes having fewer than 2^32 features, dimensions and requirements.
 
 These are only tested:
@@ -166,7 +168,8 @@ These are only tested:
 - **The table of units:** the size of each, which the proofs take as given, and its usual places.
 - **What `gap` prints:** that the right figures reach each row and column, the mark `(half)`, the wording of the verdict, and the note on rounding. Whole reports on generated drawings are read back in every unit, and compared with their exact limits.
 - **What `check` and `solve` print:** that the right figures and words reach each line, including `met` or `FAILS`, and that `check` shows its gap rounded outward and its margin down. Printed lines are read back.
+- **The unit that `solve` answers in.** Its figures are copied onto their line and checked, in generated mixes of units.
 - **The rest of `solve`:** which requirement is named for a bound, and that it only refuses a known dimension when a gap or a bound is beyond 9,000 km. Findings and bounds are compared with a model that makes every extreme part at every length.
 - **Which of a loop's dimensions is blamed,** and the order in which they're named. These are compared with a model, on generated drawings and on every sequence of five dimensions among four features. Gaps are also compared with a model that makes every extreme part.
-- **That a drawing with no `half` prints just what it used to.** The tests from before there were halves still expect the same output.
-- **The rest of the command:** its options, handing your file to the library, its messages, the exit code of `solve`, the code for any refusal (such as 3 for a loop), and handing the chosen code to the system.
+- **That a drawing with no `half` prints just what it used to,** apart from `solve`'s unit and unconnected requirements, and the wording of some refusals. In all else, the tests from before there were halves still expect the same output.
+- **The rest of the command:** its options, handing your file to the library, its messages, the rest of `solve`'s choice between 0 and 1, the code for any refusal (such as 3 for a loop), and handing the chosen code to the system.
