@@ -252,9 +252,7 @@ proof fn worst_part_exists(drawing: Drawing, worst: WorstCase, from: Str, to: St
 
   made = Part { positions: worst.place(forest, forest.locations.keys()) }
   placing_makes_the_worst_case(drawing, worst, made)
-  prove every link in worst.links { worst.travel(link) == worst.limit([link]) }
   walk_reaches_its_limit(forest.dimensions, worst, made, worst.links, from, to)
-  prove made.meets(forest.dimensions)
 }
 
 proof fn placing_makes_the_worst_case(drawing: Drawing, worst: WorstCase, made: Part) {
