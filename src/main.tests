@@ -1,6 +1,27 @@
 // These tests run the real main on a simulated machine.
 import server/scenarios { CommandResult, run_command, write_file }
 
+// Runs the scene on a machine that has the tool, and the drawing `pocket` in a file of that name.
+fn with_tool(scene: fn()) {
+  scenarios.run(main, autostart: false, files: [("pocket", pocket)], scene)
+}
+
+// Runs a command on the file d.txt, which holds the drawing and these requirements.
+fn run_with(drawing: Str, requirements: [Str], command: Str) -> CommandResult {
+  write_file("d.txt", drawing + requirements.map(words => "require {words}\n").join(""))
+  run_command(command)
+}
+
+fn printed(exit_code: u8, lines: [Str]) -> CommandResult {
+  CommandResult { exit_code, stdout: lines.map(line => "{line}\n").join("") }
+}
+
+fn refusal(exit_code: u8, message: Str) -> CommandResult {
+  CommandResult { exit_code, stderr: "stackup: {message}\n" }
+}
+
+const too_long = "is beyond 9,000 km, which is the longest length that can be held"
+
 const pocket = """
   units mm
   features floor rim tip loose
@@ -9,35 +30,25 @@ const pocket = """
 
   """
 
-fn with_tool(scene: fn()) {
-  scenarios.run(main, autostart: false, files: [("pocket", pocket)], scene)
-}
-
-fn refusal(exit_code: u8, message: Str) -> CommandResult {
-  CommandResult { exit_code, stderr: "stackup: {message}\n" }
-}
-
 test "a gap that can't overlap exits with 0" with scenarios {
   with_tool(() => {
-    stdout = """
-      Gap from tip to rim, in millimetres
-
-      dimension  followed  from   to     nominal  smallest  largest
-      pin        backward  tip    floor  -10.000   -10.300   -9.900
-      depth      forward   floor  rim     10.500    10.500   10.700
-      total                tip    rim      0.500     0.200    0.800
-
-      Always clear: there's a gap even in the worst case.
-
-      """
-    expect run_command("gap pocket tip rim") == CommandResult { stdout }
+    expect run_command("gap pocket tip rim") == printed(0, [
+      "Gap from tip to rim, in millimetres",
+      "",
+      "dimension  followed  from   to     nominal  smallest  largest",
+      "pin        backward  tip    floor  -10.000   -10.300   -9.900",
+      "depth      forward   floor  rim     10.500    10.500   10.700",
+      "total                tip    rim      0.500     0.200    0.800",
+      "",
+      "Always clear: there's a gap even in the worst case.",
+    ])
   })
 }
 
 test "a possible overlap exits with 1, however it's rounded" with scenarios {
   with_tool(() => {
-    write_file("tight", pocket.replace("+0.3", "+0.500000001"))
-    result = run_command("gap tight tip rim --unit in --places 1")
+    tight = pocket.replace("+0.3", "+0.500000001")
+    result = run_with(tight, [], "gap d.txt tip rim --unit in --places 1")
     expect result.exit_code == 1
     expect result.stdout.contains("total                tip    rim        0.0      -0.1      0.1\n")
   })
@@ -52,9 +63,8 @@ test "a picometre decides the exit code, and touching isn't an overlap" with sce
     ("10.700000001 ±0", 1, "ALWAYS OVERLAPS: even the largest gap is negative."),
   )
   with_tool(() => {
-    write_file("close", pocket.replace("10 +0.3 -0.1", pin))
     for options in ["", " --unit m --places 0"] {
-      result = run_command("gap close tip rim{options}")
+      result = run_with(pocket.replace("10 +0.3 -0.1", pin), [], "gap d.txt tip rim{options}")
       expect result.exit_code == exit_code and result.stdout.contains("\n{verdict}\n")
     }
   })
@@ -62,23 +72,21 @@ test "a picometre decides the exit code, and touching isn't an overlap" with sce
 
 test "the gap from a feature to itself is zero, and exits with 0" with scenarios {
   with_tool(() => {
-    stdout = """
-      Gap from loose to loose, in millimetres
-
-      dimension  followed  from   to     nominal  smallest  largest
-      total                loose  loose    0.000     0.000    0.000
-
-      May touch: the gap can close, but there's no overlap.
-
-      """
-    expect run_command("gap pocket loose loose") == CommandResult { stdout }
+    expect run_command("gap pocket loose loose") == printed(0, [
+      "Gap from loose to loose, in millimetres",
+      "",
+      "dimension  followed  from   to     nominal  smallest  largest",
+      "total                loose  loose    0.000     0.000    0.000",
+      "",
+      "May touch: the gap can close, but there's no overlap.",
+    ])
   })
 }
 
 test "a gap is shown in the drawing's unit" with scenarios {
   with_tool(() => {
-    write_file("inches", pocket.replace("mm", "in"))
-    expect run_command("gap inches tip rim").stdout.contains("rim      0.5000    0.2000   0.8000\n")
+    result = run_with(pocket.replace("mm", "in"), [], "gap d.txt tip rim")
+    expect result.stdout.contains("rim      0.5000    0.2000   0.8000\n")
   })
 }
 
@@ -92,11 +100,10 @@ test "each unit has its name and its usual places" with scenarios {
     ("in", "inches", "1.0000", "1.0000"),
   )
   with_tool(() => {
-    // The unit is the drawing's in the one file, and is asked for in the other.
-    write_file("own", "units {symbol}\nfeatures a b\ndimension d a -> b 1 ±0")
-    write_file("inch", "units in\nfeatures a b\ndimension d a -> b 1 ±0")
-    for (command, figure) in [("gap own a b", one), ("gap inch a b --unit {symbol}", inch)] {
-      stdout = run_command(command).stdout
+    // The unit is the drawing's in the one run, and is asked for in the other.
+    for (drawn_in, options, figure) in [(symbol, "", one), ("in", " --unit {symbol}", inch)] {
+      drawing = "units {drawn_in}\nfeatures a b\ndimension d a -> b 1 ±0"
+      stdout = run_with(drawing, [], "gap d.txt a b{options}").stdout
       expect stdout.starts_with("Gap from a to b, in {plural}\n")
       expect stdout.lines()[4].words().list().join(" ") == "total a b {figure} {figure} {figure}"
     }
@@ -106,20 +113,19 @@ test "each unit has its name and its usual places" with scenarios {
 test "an over-dimensioned drawing is rejected, whatever is asked" with scenarios {
   with_tool(() => {
     expect run_command("check pocket")
-      == CommandResult { stdout: "No feature is over-dimensioned (2 dimensions).\n" }
-    write_file("twice", pocket + "dimension play tip -> rim 0.5 ±0.3")
+      == printed(0, ["No feature is over-dimensioned (2 dimensions)."])
+    twice = pocket + "dimension play tip -> rim 0.5 ±0.3"
     message = "over-dimensioned: 'rim' is located from 'tip' both by 'play' and by 'pin' + 'depth'"
-    expect run_command("check twice") == refusal(3, message)
-    expect run_command("gap twice loose loose") == refusal(3, message)
-    expect run_command("solve twice pin") == refusal(3, message)
+    expect run_with(twice, [], "check d.txt") == refusal(3, message)
+    expect run_with(twice, [], "gap d.txt loose loose") == refusal(3, message)
+    expect run_with(twice, [], "solve d.txt pin") == refusal(3, message)
   })
 }
 
 test "a name that begins with a dash can be asked about after --" with scenarios {
   name = each("-A-", "-h")
   with_tool(() => {
-    write_file("datum", pocket.replace("rim", name))
-    result = run_command("gap datum -- {name} tip")
+    result = run_with(pocket.replace("rim", name), [], "gap d.txt -- {name} tip")
     expect result.exit_code == 1 and result.stdout.starts_with("Gap from {name} to tip,")
   })
 }
@@ -133,16 +139,14 @@ test "unconnected features get no answer" with scenarios {
 
 test "any other trouble exits with 2" with scenarios {
   with_tool(() => {
-    write_file("short", pocket + "dimension play tip -> loose")
-    write_file("twice", pocket + "features rim")
-    expect run_command("check short")
+    expect run_with(pocket + "dimension play tip -> loose", [], "check d.txt")
       == refusal(2, "line 5: expected 'dimension NAME FROM -> TO [half] LENGTH TOLERANCE'")
-    expect run_command("check twice") == refusal(2, "the feature 'rim' is declared twice")
+    expect run_with(pocket + "features rim", [], "check d.txt")
+      == refusal(2, "the feature 'rim' is declared twice")
     expect run_command("check x") == refusal(2, "\"x\": no such file or folder")
     expect run_command("gap pocket tip lid") == refusal(2, "the drawing has no feature named 'lid'")
-    write_file("far", pocket + "dimension far rim -> loose 9000000 ±0 m")
-    expect run_command("gap far floor loose")
-      == refusal(2, "the gap is beyond 9,000 km, which is the longest length that can be held")
+    far = pocket + "dimension far rim -> loose 9000000 ±0 m"
+    expect run_with(far, [], "gap d.txt floor loose") == refusal(2, "the gap {too_long}")
     expect run_command("gap pocket tip rim --unit feet").exit_code == 2
     expect run_command("gap pocket tip rim --places 13").exit_code == 2
   })
@@ -150,15 +154,13 @@ test "any other trouble exits with 2" with scenarios {
 
 test "help exits with 0, and a mistake in the command with 2" with scenarios {
   with_tool(() => {
-    stdout = """
-      usage: stackup check [options] FILE
-      check for over-dimensioning, and judge each requirement
-        --unit UNIT  um, mm, cm, m, thou or in (default: the drawing's)
-        --places N   decimal places (default: 3 for mm, 4 for in) (0 to 12)
-        -h, --help
-
-      """
-    expect run_command("check --help") == CommandResult { stdout }
+    expect run_command("check --help") == printed(0, [
+      "usage: stackup check [options] FILE",
+      "check for over-dimensioning, and judge each requirement",
+      "  --unit UNIT  um, mm, cm, m, thou or in (default: the drawing's)",
+      "  --places N   decimal places (default: 3 for mm, 4 for in) (0 to 12)",
+      "  -h, --help",
+    ])
     expect run_command("solve --help").stdout.contains("(default: that of the dimension's line)")
     expect run_command("check pocket --fast") == refusal(2, "unknown option --fast (see --help)")
   })
@@ -182,16 +184,6 @@ const recess = """
   dimension pin floor -> tip 10 -0.007 -0.020
 
   """
-
-// Runs a command on the file d.txt, which holds the drawing and these requirements.
-fn run_with(drawing: Str, requirements: [Str], command: Str) -> CommandResult {
-  write_file("d.txt", drawing + requirements.map(words => "require {words}\n").join(""))
-  run_command(command)
-}
-
-fn printed(exit_code: u8, lines: [Str]) -> CommandResult {
-  CommandResult { exit_code, stdout: lines.map(line => "{line}\n").join("") }
-}
 
 test "check exits with 0 if every requirement is met" with scenarios {
   with_tool(() => {
@@ -227,7 +219,8 @@ test "check exits with 1 if a requirement fails, and gap takes no notice" with s
       "No feature is over-dimensioned (2 dimensions).",
       "pin: FAILS, 507.0 to 720.0 um, margin -20.0",
     ])
-    expect run_command("gap d.txt tip rim") == run_with(recess, [], "gap d.txt tip rim")
+    expect run_with(recess, required, "gap d.txt tip rim")
+      == run_with(recess, [], "gap d.txt tip rim")
   })
 }
 
@@ -238,8 +231,6 @@ test "a bad requirement is a mistake for every command" with scenarios {
       == refusal(2, "line 5: the requirement 'recess' has a min above its max")
   })
 }
-
-const too_long = "is beyond 9,000 km, which is the longest length that can be held"
 
 test "check prints nothing if a gap or a margin is too long" with scenarios {
   with_tool(() => {
@@ -302,9 +293,11 @@ test "a side with no bound has no line, and a bound may be negative" with scenar
 
 test "solve refuses an unknown dimension, and a bound that's too long" with scenarios {
   with_tool(() => {
-    expect run_with(recess, ["wide tip -> rim min -9e9 max 1"], "solve d.txt pin")
+    required = ["wide tip -> rim min -9e9 max 1"]
+    expect run_with(recess, required, "solve d.txt pin")
       == refusal(2, "the bound for 'wide' {too_long}")
-    expect run_command("solve d.txt rim") == refusal(2, "the drawing has no dimension named 'rim'")
+    expect run_with(recess, required, "solve d.txt rim")
+      == refusal(2, "the drawing has no dimension named 'rim'")
   })
 }
 
@@ -340,7 +333,8 @@ test "an unconnected requirement changes none of solve's refusals" with scenario
   with_tool(() => {
     expect run_with(pocket, required, "solve d.txt pin")
       == refusal(2, "the bound for 'wide' {too_long}")
-    expect run_command("solve d.txt rim") == refusal(2, "the drawing has no dimension named 'rim'")
+    expect run_with(pocket, required, "solve d.txt rim")
+      == refusal(2, "the drawing has no dimension named 'rim'")
   })
 }
 
@@ -375,7 +369,7 @@ test "check goes by the halved values, and solve gives the whole diameter" with 
       "No feature is over-dimensioned (2 dimensions).",
       "film: FAILS, 0.0035 to 0.0205 mm, margin -0.0015",
     ])
-    expect run_command("solve d.txt shaft")
+    expect run_with(bearing, [], "solve d.txt shaft")
       == printed(0, ["at least 19.991 mm, for film", "at most 19.997 mm, for film"])
   })
 }
@@ -402,20 +396,25 @@ test "a diameter may have its own unit, and be followed backward" with scenarios
       "MAY OVERLAP: the smallest gap is negative.",
       "Limits are rounded outward. The total and the verdict come from the exact values.",
     ])
-    expect run_command("solve d.txt hole --unit in") == printed(0, ["at most 0.2942 in, for web"])
+    expect run_with(plate, [], "solve d.txt hole --unit in")
+      == printed(0, ["at most 0.2942 in, for web"])
   })
 }
 
-// Solves for a hole whose centre is this far from the edge.
-fn solve_hole(position: Str, diameter: Str, limits: Str) -> CommandResult {
-  drawing = """
+// A plate with a hole whose centre is this far from the edge.
+fn plate_with_hole(position: Str, diameter: Str) -> Text {
+  """
     units mm
     features edge centre wall
     dimension position edge -> centre {position} ±0.2
     dimension hole wall -> centre {diameter} +0.1 0
 
     """
-  run_with(drawing, ["web edge -> wall {limits}"], "solve d.txt hole")
+}
+
+// Solves for that hole, with these limits on the web between it and the edge.
+fn solve_hole(position: Str, diameter: Str, limits: Str) -> CommandResult {
+  run_with(plate_with_hole(position, diameter), ["web edge -> wall {limits}"], "solve d.txt hole")
 }
 
 test "solve doesn't offer a hole that can't exist" with scenarios {
@@ -447,12 +446,13 @@ test "a diameter's bounds that cross come before its sign, and its sign before i
 
 test "an unconnected requirement comes after a hole that can't exist" with scenarios {
   with_tool(() => {
-    expect solve_hole("1", "half 1", "min 1\nfeatures far\nrequire reach edge -> far min 0")
-      == printed(4, [
-        "at most -0.500 mm, for web",
-        "No diameter above zero works.",
-        "reach: UNCONNECTED",
-      ])
+    drawing = plate_with_hole("1", "half 1") + "features far\n"
+    required = ["web edge -> wall min 1", "reach edge -> far min 0"]
+    expect run_with(drawing, required, "solve d.txt hole") == printed(4, [
+      "at most -0.500 mm, for web",
+      "No diameter above zero works.",
+      "reach: UNCONNECTED",
+    ])
   })
 }
 
@@ -517,7 +517,7 @@ test "half of an odd number of picometres is printed exactly" with scenarios {
       "",
       "ALWAYS OVERLAPS: even the largest gap is negative.",
     ])
-    expect run_command("gap d.txt wall axis --places 9").stdout.contains("rounded outward")
+    expect run_with(tiny, [], "gap d.txt wall axis --places 9").stdout.contains("rounded outward")
 
     required = ["r axis -> wall min 0.000000002"]
     expect run_with(tiny, required, "check d.txt --places 10") == printed(1, [
@@ -529,9 +529,10 @@ test "half of an odd number of picometres is printed exactly" with scenarios {
 
 test "bounds that meet at half a picometre don't cross" with scenarios {
   with_tool(() => {
-    expect run_with(tiny, ["r axis -> end min 1 max 1"], "solve d.txt rest --places 10")
+    required = ["r axis -> end min 1 max 1"]
+    expect run_with(tiny, required, "solve d.txt rest --places 10")
       == printed(0, ["at least 0.9999999985 mm, for r", "at most 0.9999999985 mm, for r"])
-    expect run_command("solve d.txt rest --places 9") == printed(1, [
+    expect run_with(tiny, required, "solve d.txt rest --places 9") == printed(1, [
       "at least 0.999999999 mm, for r",
       "at most 0.999999998 mm, for r",
       "No length with so few places works.",
@@ -551,7 +552,8 @@ test "the limit of 9,000 km applies to a gap's halves, and to a bound's whole di
     """
   with_tool(() => {
     expect run_with(far, [], "gap d.txt a c").stdout.contains(" 9000000000.000\n")
-    expect run_command(each("gap d.txt a d", "gap d.txt d a")) == refusal(2, "the gap {too_long}")
+    expect run_with(far, [], each("gap d.txt a d", "gap d.txt d a"))
+      == refusal(2, "the gap {too_long}")
     expect run_with(far, ["r a -> b max 4.5e9"], "solve d.txt first")
       == printed(0, ["at most 9000000000.000 mm, for r"])
     expect run_with(far, ["r a -> b max 4500000000.000000001"], "solve d.txt first")
@@ -572,9 +574,9 @@ test "solve answers in the unit of the dimension's line, with that unit's places
   with_tool(() => {
     expect run_with(bought_pin, [], "solve d.txt pin")
       == printed(0, ["at least 0.3869 in, for recess", "at most 0.4044 in, for recess"])
-    expect run_command("solve d.txt pin --places 2")
+    expect run_with(bought_pin, [], "solve d.txt pin --places 2")
       == printed(0, ["at least 0.39 in, for recess", "at most 0.40 in, for recess"])
-    expect run_command("solve d.txt depth")
+    expect run_with(bought_pin, [], "solve d.txt depth")
       == printed(0, ["at least 10.895 mm, for recess", "at most 11.341 mm, for recess"])
   })
 }
@@ -588,10 +590,12 @@ test "--unit comes before the line's unit, and gap and check keep the drawing's"
 
     """
   with_tool(() => {
-    expect run_with(drawing, ["play c -> b min 11 max 12"], "solve d.txt offset --unit mm")
+    required = ["play c -> b min 11 max 12"]
+    expect run_with(drawing, required, "solve d.txt offset --unit mm")
       == printed(0, ["at least -1.773 mm, for play", "at most -1.227 mm, for play"])
-    expect run_command("gap d.txt a c").stdout.starts_with("Gap from a to c, in millimetres\n")
-    expect run_command("check d.txt").stdout.contains(" 8.757 to 9.211 mm,")
+    expect run_with(drawing, required, "gap d.txt a c").stdout
+      .starts_with("Gap from a to c, in millimetres\n")
+    expect run_with(drawing, required, "check d.txt").stdout.contains(" 8.757 to 9.211 mm,")
   })
 }
 
@@ -615,12 +619,10 @@ test "a figure that's copied onto its line meets the requirement, whatever the u
   units: MixedUnits,
 ) with scenarios {
   with_tool(() => {
-    write_file("d.txt", units.text("1"))
-    solved = run_command("solve d.txt pin")
+    solved = run_with(units.text("1"), [], "solve d.txt pin")
     expect solved.exit_code == 0 and solved.stdout.lines().size == 2
     for line in solved.stdout.lines() {
-      write_file("d.txt", units.text(line.words().list()[2]))
-      expect run_command("check d.txt").exit_code == 0
+      expect run_with(units.text(line.words().list()[2]), [], "check d.txt").exit_code == 0
     }
   })
 }
@@ -636,7 +638,7 @@ test "a refusal blames the word that's wrong, or gives the line's form" with sce
     ("dimension e b -> c half", "expected 'dimension NAME FROM -> TO [half] LENGTH TOLERANCE'"),
   )
   with_tool(() => {
-    write_file("d.txt", "units mm\nfeatures a b c\ndimension d a -> b 10 ±0.1\n{line}\n")
-    expect run_command("check d.txt") == refusal(2, "line 4: {message}")
+    drawing = "units mm\nfeatures a b c\ndimension d a -> b 10 ±0.1\n{line}\n"
+    expect run_with(drawing, [], "check d.txt") == refusal(2, "line 4: {message}")
   })
 }
