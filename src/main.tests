@@ -1,28 +1,29 @@
-// These tests run the real main on a simulated machine.
+// These tests run the real main on a simulated machine. This file has what they share, and the
+// tests that go for every command. The others are in command_tests/.
 import server/scenarios { CommandResult, run_command, write_file }
 
 // Runs the scene on a machine that has the tool, and the drawing `pocket` in a file of that name.
-fn with_tool(scene: fn()) {
+pub fn with_tool(scene: fn()) {
   scenarios.run(main, autostart: false, files: [("pocket", pocket)], scene)
 }
 
 // Runs a command on the file d.txt, which holds the drawing and these requirements.
-fn run_with(drawing: Str, requirements: [Str], command: Str) -> CommandResult {
+pub fn run_with(drawing: Str, requirements: [Str], command: Str) -> CommandResult {
   write_file("d.txt", drawing + requirements.map(words => "require {words}\n").join(""))
   run_command(command)
 }
 
-fn printed(exit_code: u8, lines: [Str]) -> CommandResult {
+pub fn printed(exit_code: u8, lines: [Str]) -> CommandResult {
   CommandResult { exit_code, stdout: lines.map(line => "{line}\n").join("") }
 }
 
-fn refusal(exit_code: u8, message: Str) -> CommandResult {
+pub fn refusal(exit_code: u8, message: Str) -> CommandResult {
   CommandResult { exit_code, stderr: "stackup: {message}\n" }
 }
 
-const too_long = "is beyond 9,000 km, which is the longest length that can be held"
+pub const too_long = "is beyond 9,000 km, which is the longest length that can be held"
 
-const pocket = """
+pub const pocket = """
   units mm
   features floor rim tip loose
   dimension depth floor -> rim 10.5 +0.2 0
@@ -30,85 +31,24 @@ const pocket = """
 
   """
 
-test "a gap that can't overlap exits with 0" with scenarios {
-  with_tool(() => {
-    expect run_command("gap pocket tip rim") == printed(0, [
-      "Gap from tip to rim, in millimetres",
-      "",
-      "dimension  followed  from   to     nominal  smallest  largest",
-      "pin        backward  tip    floor  -10.000   -10.300   -9.900",
-      "depth      forward   floor  rim     10.500    10.500   10.700",
-      "total                tip    rim      0.500     0.200    0.800",
-      "",
-      "Always clear: there's a gap even in the worst case.",
-    ])
-  })
-}
+pub const gearbox = """
+  units mm
+  features shoulder mouth cover_lip b1_face spacer_face b2_face breather
+  dimension bore shoulder -> mouth 52 +0.2 0
+  dimension spigot cover_lip -> mouth 3 ±0.05
+  dimension bearing1 shoulder -> b1_face 11.5 0 -0.12
+  dimension spacer b1_face -> spacer_face 1 ±0.002 in
+  dimension bearing2 spacer_face -> b2_face 11.5 0 -0.12
 
-test "a possible overlap exits with 1, however it's rounded" with scenarios {
-  with_tool(() => {
-    tight = pocket.replace("+0.3", "+0.500000001")
-    result = run_with(tight, [], "gap d.txt tip rim --unit in --places 1")
-    expect result.exit_code == 1
-    expect result.stdout.contains("total                tip    rim        0.0      -0.1      0.1\n")
-  })
-}
+  """
 
-test "a picometre decides the exit code, and touching isn't an overlap" with scenarios {
-  (pin, exit_code, verdict) = each(
-    ("10.499999999 ±0", 0, "Always clear: there's a gap even in the worst case."),
-    ("10.5 ±0", 0, "May touch: the gap can close, but there's no overlap."),
-    ("10.500000001 ±0", 1, "MAY OVERLAP: the smallest gap is negative."),
-    ("10.7 ±0", 1, "MAY OVERLAP: the smallest gap is negative."),
-    ("10.700000001 ±0", 1, "ALWAYS OVERLAPS: even the largest gap is negative."),
-  )
-  with_tool(() => {
-    for options in ["", " --unit m --places 0"] {
-      result = run_with(pocket.replace("10 +0.3 -0.1", pin), [], "gap d.txt tip rim{options}")
-      expect result.exit_code == exit_code and result.stdout.contains("\n{verdict}\n")
-    }
-  })
-}
+pub const recess = """
+  units mm
+  features floor rim tip
+  dimension depth floor -> rim 10.5 +0.2 0
+  dimension pin floor -> tip 10 -0.007 -0.020
 
-test "the gap from a feature to itself is zero, and exits with 0" with scenarios {
-  with_tool(() => {
-    expect run_command("gap pocket loose loose") == printed(0, [
-      "Gap from loose to loose, in millimetres",
-      "",
-      "dimension  followed  from   to     nominal  smallest  largest",
-      "total                loose  loose    0.000     0.000    0.000",
-      "",
-      "May touch: the gap can close, but there's no overlap.",
-    ])
-  })
-}
-
-test "a gap is shown in the drawing's unit" with scenarios {
-  with_tool(() => {
-    result = run_with(pocket.replace("mm", "in"), [], "gap d.txt tip rim")
-    expect result.stdout.contains("rim      0.5000    0.2000   0.8000\n")
-  })
-}
-
-test "each unit has its name and its usual places" with scenarios {
-  (symbol, plural, one, inch) = each(
-    ("um", "micrometres", "1.0", "25400.0"),
-    ("mm", "millimetres", "1.000", "25.400"),
-    ("cm", "centimetres", "1.0000", "2.5400"),
-    ("m", "metres", "1.000000", "0.025400"),
-    ("thou", "thou", "1.0", "1000.0"),
-    ("in", "inches", "1.0000", "1.0000"),
-  )
-  with_tool(() => {
-    // The unit is the drawing's in the one run, and is asked for in the other.
-    for (drawn_in, options, figure) in [(symbol, "", one), ("in", " --unit {symbol}", inch)] {
-      drawing = "units {drawn_in}\nfeatures a b\ndimension d a -> b 1 ±0"
-      stdout = run_with(drawing, [], "gap d.txt a b{options}").stdout
-      expect stdout.starts_with("Gap from a to b, in {plural}\n")
-      expect stdout.lines()[4].words().list().join(" ") == "total a b {figure} {figure} {figure}"
-    }
-  })
-}
+  """
 
 test "an over-dimensioned drawing is rejected, whatever is asked" with scenarios {
   with_tool(() => {
@@ -119,21 +59,6 @@ test "an over-dimensioned drawing is rejected, whatever is asked" with scenarios
     expect run_with(twice, [], "check d.txt") == refusal(3, message)
     expect run_with(twice, [], "gap d.txt loose loose") == refusal(3, message)
     expect run_with(twice, [], "solve d.txt pin") == refusal(3, message)
-  })
-}
-
-test "a name that begins with a dash can be asked about after --" with scenarios {
-  name = each("-A-", "-h")
-  with_tool(() => {
-    result = run_with(pocket.replace("rim", name), [], "gap d.txt -- {name} tip")
-    expect result.exit_code == 1 and result.stdout.starts_with("Gap from {name} to tip,")
-  })
-}
-
-test "unconnected features get no answer" with scenarios {
-  with_tool(() => {
-    expect run_command("gap pocket tip loose")
-      == refusal(4, "no chain of dimensions connects 'tip' to 'loose'")
   })
 }
 
@@ -166,79 +91,11 @@ test "help exits with 0, and a mistake in the command with 2" with scenarios {
   })
 }
 
-const gearbox = """
-  units mm
-  features shoulder mouth cover_lip b1_face spacer_face b2_face breather
-  dimension bore shoulder -> mouth 52 +0.2 0
-  dimension spigot cover_lip -> mouth 3 ±0.05
-  dimension bearing1 shoulder -> b1_face 11.5 0 -0.12
-  dimension spacer b1_face -> spacer_face 1 ±0.002 in
-  dimension bearing2 spacer_face -> b2_face 11.5 0 -0.12
-
-  """
-
-const recess = """
-  units mm
-  features floor rim tip
-  dimension depth floor -> rim 10.5 +0.2 0
-  dimension pin floor -> tip 10 -0.007 -0.020
-
-  """
-
-test "check exits with 0 if every requirement is met" with scenarios {
-  with_tool(() => {
-    required = [
-      "play b2_face -> cover_lip min 0.1 max 1.2",
-      "reach shoulder -> b2_face min 48.1092",
-      "press cover_lip -> b2_face max -0.01 in",
-    ]
-    expect run_with(gearbox, required, "check d.txt") == printed(0, [
-      "No feature is over-dimensioned (5 dimensions).",
-      "play: met, 0.499 to 1.141 mm, margin 0.059",
-      "reach: met, 48.109 to 48.451 mm, margin 0.000",
-      "press: met, -1.141 to -0.499 mm, margin 0.245",
-    ])
-  })
-}
-
-test "check exits with 4 if a requirement is unconnected, though another fails" with scenarios {
-  with_tool(() => {
-    required = ["vent shoulder -> breather min 1", "play b2_face -> cover_lip min 0.4993"]
-    expect run_with(gearbox, required, "check d.txt --places 2") == printed(4, [
-      "No feature is over-dimensioned (5 dimensions).",
-      "vent: UNCONNECTED",
-      "play: FAILS, 0.49 to 1.15 mm, margin -0.01",
-    ])
-  })
-}
-
-test "check exits with 1 if a requirement fails, and gap takes no notice" with scenarios {
-  with_tool(() => {
-    required = ["pin tip -> rim min 0.5 max 0.7"]
-    expect run_with(recess, required, "check d.txt --unit um") == printed(1, [
-      "No feature is over-dimensioned (2 dimensions).",
-      "pin: FAILS, 507.0 to 720.0 um, margin -20.0",
-    ])
-    expect run_with(recess, required, "gap d.txt tip rim")
-      == run_with(recess, [], "gap d.txt tip rim")
-  })
-}
-
 test "a bad requirement is a mistake for every command" with scenarios {
   command = each("gap d.txt tip rim", "check d.txt", "solve d.txt pin")
   with_tool(() => {
     expect run_with(recess, ["recess tip -> rim min 0.3 max 0.1"], command)
       == refusal(2, "line 5: the requirement 'recess' has a min above its max")
-  })
-}
-
-test "check prints nothing if a gap or a margin is too long" with scenarios {
-  with_tool(() => {
-    required = ["vent tip -> loose min 0", "wide tip -> rim min -9e9"]
-    expect run_with(pocket, required, "check d.txt")
-      == refusal(2, "the margin for 'wide' {too_long}")
-    expect run_with("{pocket}dimension far rim -> loose 9e9 ±0\n", required, "check d.txt")
-      == refusal(2, "the gap for 'vent' {too_long}")
   })
 }
 
