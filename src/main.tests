@@ -84,6 +84,14 @@ test "a bad requirement is a mistake for every command" with scenarios {
   })
 }
 
+test "a bad requirement is reported before a loop" with scenarios {
+  drawing = "units mm\nfeatures a b\ndimension p a -> b 10 ±0.1\ndimension q b -> a -10 ±0.1\n"
+  with_tool(() => {
+    expect run_with(drawing, ["r a -> z min 1"], "check d.txt")
+      == refusal(2, "line 5: the requirement 'r' ends at 'z', which isn't a declared feature")
+  })
+}
+
 test "a refusal blames the word that's wrong, or gives the line's form" with scenarios {
   (line, message) = each(
     ("dimension e b -> c 10 ±0.1 µm", "'µm' isn't one of the units um, mm, cm, m, thou, in"),
@@ -91,6 +99,11 @@ test "a refusal blames the word that's wrong, or gives the line's form" with sce
     (
       "require r a -> b min 1 max",
       "expected 'require NAME FROM -> TO', and then 'min X', 'max Y' or 'min X max Y'",
+    ),
+    ("require r a -> b max 1 min", "'min' isn't one of the units um, mm, cm, m, thou, in"),
+    (
+      "dimension e b -> c 10 ±0.1 x mm",
+      "expected a tolerance after the length, such as '+-0.1' or '+0.3 -0.1'",
     ),
     ("dimension e b -> c half", "expected 'dimension NAME FROM -> TO [half] LENGTH TOLERANCE'"),
   )

@@ -62,6 +62,14 @@ test "unconnected features get no answer" with scenarios {
   })
 }
 
+test "features in two separate chains get no answer" with scenarios {
+  drawing = "units mm\nfeatures a b c d\ndimension p a -> b 10 ±0.1\ndimension q c -> d 5 ±0.1\n"
+  with_tool(() => {
+    expect run_with(drawing, [], "gap d.txt b c")
+      == refusal(4, "no chain of dimensions connects 'b' to 'c'")
+  })
+}
+
 test "a gap is shown in the drawing's unit" with scenarios {
   with_tool(() => {
     result = run_with(pocket.replace("mm", "in"), [], "gap d.txt tip rim")
@@ -94,5 +102,44 @@ test "a name that begins with a dash can be asked about after --" with scenarios
   with_tool(() => {
     result = run_with(pocket.replace("rim", name), [], "gap d.txt -- {name} tip")
     expect result.exit_code == 1 and result.stdout.starts_with("Gap from {name} to tip,")
+  })
+}
+
+test "a line in millimetres is rounded outward in a drawing in inches" with scenarios {
+  drawing = "units in\nfeatures -A- face\ndimension step -A- -> face 10 +0.1 0 mm\n"
+  with_tool(() => {
+    expect run_with(drawing, [], "gap d.txt -- face -A-") == printed(1, [
+      "Gap from face to -A-, in inches",
+      "",
+      "dimension  followed  from  to   nominal  smallest  largest",
+      "step       backward  face  -A-  -0.3937   -0.3977  -0.3937",
+      "total                face  -A-  -0.3937   -0.3977  -0.3937",
+      "",
+      "ALWAYS OVERLAPS: even the largest gap is negative.",
+      "Limits are rounded outward. The total and the verdict come from the exact values.",
+    ])
+  })
+}
+
+test "a file may have a byte-order mark, CR LF, comments and a # inside a name" with scenarios {
+  drawing = """
+    \u{feff}# A pin in a pocket
+    units mm
+    features floor rim tip#1
+    dimension depth floor -> rim 10.3 +0.2 0 # reamed
+    dimension pin floor -> tip#1 10.2 +/-0.1
+
+    """
+  with_tool(() => {
+    expect run_with(drawing.replace("\n", "\r\n"), [], "gap d.txt tip#1 rim") == printed(0, [
+      "Gap from tip#1 to rim, in millimetres",
+      "",
+      "dimension  followed  from   to     nominal  smallest  largest",
+      "pin        backward  tip#1  floor  -10.200   -10.300  -10.100",
+      "depth      forward   floor  rim     10.300    10.300   10.500",
+      "total                tip#1  rim      0.100     0.000    0.400",
+      "",
+      "May touch: the gap can close, but there's no overlap.",
+    ])
   })
 }

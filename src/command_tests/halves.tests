@@ -163,6 +163,14 @@ test "half of an odd number of picometres is printed exactly" with scenarios {
   })
 }
 
+test "bounds that end in half a picometre are printed exactly" with scenarios {
+  drawing = tiny.replace("0.000000003", "0.000000005")
+  with_tool(() => {
+    expect run_with(drawing, ["r axis -> end min 2 max 3"], "solve d.txt rest --places 10")
+      == printed(0, ["at least 1.9999999975 mm, for r", "at most 2.9999999975 mm, for r"])
+  })
+}
+
 test "bounds that meet at half a picometre don't cross" with scenarios {
   with_tool(() => {
     required = ["r axis -> end min 1 max 1"]
@@ -228,5 +236,19 @@ test "negative bounds are offered unless they rule out a diameter that's above z
     expect solve_hole("1", "half 1", "max 2") == printed(0, ["at least -1.600 mm, for web"])
     expect solve_hole("1", "half 1", "min 0.5 max 2")
       == printed(0, ["at least -1.600 mm, for web", "at most 0.500 mm, for web"])
+  })
+}
+
+test "a diameter in inches works though its least is negative" with scenarios {
+  drawing = """
+    units mm
+    features edge centre wall
+    dimension position edge -> centre 1 ±0.2
+    dimension hole wall -> centre half 0.04 +0.004 0 in
+
+    """
+  with_tool(() => {
+    expect run_with(drawing, ["web edge -> wall min 0.5 max 2"], "solve d.txt hole")
+      == printed(0, ["at least -0.0629 in, for web", "at most 0.0196 in, for web"])
   })
 }
