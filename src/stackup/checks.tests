@@ -1,14 +1,7 @@
+import ./parts { step_size }
+import ./samples { Branches, Wishes, draw, pocket, sketch, worst_margin }
 import ./sheets { Sheet }
-
-// The gap from tip to rim is 0.2 to 0.8.
-const pocket = """
-  units mm
-  features floor rim tip loose far
-  dimension depth floor -> rim 10.5 +0.2 0
-  dimension pin   floor -> tip 10 +0.3 -0.1
-  dimension reach floor -> far 9e9 ±0
-
-  """
+import ./stackup
 
 fn verdict_on(words: Str) -> Verdict {
   check(Sheet.read("{pocket}require r {words}").drawing)[0].verdict
@@ -47,4 +40,26 @@ test "a gap or a margin that's too long is refused, but the farther limit may be
 
   text = "{pocket}dimension more far -> loose 1 ±0\nrequire r floor -> loose min 9e9"
   expect check(Sheet.read(text).drawing) fails TooLong { requirement: "r", quantity: :gap }
+}
+
+test "findings match the parts that can be made" (
+  branches: Branches,
+  wishes: Wishes,
+  is_fine: Bool,
+) {
+  (sketches, step) = (sketch(branches), step_size(is_fine))
+  (drawing, limits) = draw(sketches, wishes, step)
+  findings = stackup.check(drawing)
+  expect findings.size == wishes.count(wish => wish.from != wish.to)
+  for at, finding in findings {
+    expect finding.requirement == "r{at}"
+    own = limits.filter(limit => limit.requirement == finding.requirement)
+    worst = own.filter_map(limit => worst_margin(sketches, limit)).min().map(n => n * step)
+    expect finding.measurement()?.margin == worst.map(halves => ExactLength { halves })
+    expect match finding.verdict {
+      :met(_, margin) => worst is some(n) and n >= 0 and margin.units == n.floor_div(2)
+      :not_met(_, margin) => worst is some(n) and n < 0 and margin.units == n.floor_div(2)
+      :unconnected => worst is none
+    }
+  }
 }

@@ -1,14 +1,8 @@
+import ./lengths { Millimetres }
+import ./parts { Sketch, step_size }
+import ./samples { Branches, Corner, Limit, Wishes, draw, pocket, sketch, worst_margin }
 import ./sheets { Sheet }
-
-// The gap from tip to rim is 0.2 to 0.8. It follows pin backward, and depth forward.
-const pocket = """
-  units mm
-  features floor rim tip loose far
-  dimension depth floor -> rim 10.5 +0.2 0
-  dimension pin   floor -> tip 10 +0.3 -0.1
-  dimension reach floor -> far 9e9 ±0
-
-  """
+import ./stackup
 
 fn solved(name: Str, required: [Str]) -> Solution {
   solve(Sheet.read(pocket + required.map(words => "require {words}\n").join("")).drawing, name)
@@ -83,4 +77,65 @@ test "exact bounds that meet leave one length, which may need more places" {
   )
   scale = Scale { unit: :millimetre, places }
   expect solved("pin", ["r tip -> rim {limits}"]).outcome(scale) == outcome
+}
+
+// Returns the lengths that meet the limit, of all from -100 to 100 half steps. No bound is as far
+// out as those. To try half steps, it makes the parts at twice the size.
+fn lengths_that_meet(sketches: [Sketch], index: Size, limit: Limit) -> List<Int> {
+  var resized = sketches.map(it => {
+    Sketch { ..it, length: 2 * it.length, over: 2 * it.over, under: 2 * it.under }
+  })
+
+  var working = List<Int>()
+  doubled = Limit { ..limit, value: 2 * limit.value }
+  for length in -100..=100 {
+    resized[index].length = length
+    if worst_margin(resized, doubled) is some(margin) and margin >= 0 { working.push(length) }
+  }
+
+  working
+}
+
+fn bound_at(halves: Int, rounded: Int, limit: Limit) -> Bound {
+  Bound {
+    length: Millimetres.units(rounded),
+    requirement: limit.requirement,
+    unrounded: if halves == 2 * rounded { none } else { ExactLength { halves } },
+  }
+}
+
+test "bounds match trying every length" (
+  branches: Branches,
+  wishes: Wishes,
+  pick: Corner,
+  is_fine: Bool,
+) {
+  (sketches, step) = (sketch(branches), step_size(is_fine))
+  (drawing, limits) = draw(sketches, wishes, step)
+  index = pick % sketches.size
+  var least: Bound? = none, most: Bound? = none, low = -100 * step, high = 100 * step
+  for limit in limits {
+    // A limit that doesn't depend on the dimension is met by no length, or by all.
+    working = lengths_that_meet(sketches, index, limit).map(length => length * step)
+    shortest = working.first() else continue
+    longest = working[working.size - 1]
+    if shortest > low {
+      low = shortest
+      least = bound_at(low, low.ceil_div(2), limit)
+    }
+
+    if longest < high {
+      high = longest
+      most = bound_at(high, high.floor_div(2), limit)
+    }
+  }
+
+  var unconnected = List<Text>()
+  for limit in limits {
+    if worst_margin(sketches, limit) is none { unconnected.push_unique(limit.requirement) }
+  }
+
+  must_be_positive = sketches[index].is_half and sketches[index].length > 0
+  expect stackup.solve(drawing, "d{index}")
+    == Solution { dimension: "d{index}", least, most, unconnected, must_be_positive }
 }

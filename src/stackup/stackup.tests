@@ -1,5 +1,3 @@
-import ./parts { Sketch, make_part, step_size }
-
 test "a drawing can be built and asked about without a file" {
   drawing = Drawing.new(
     ["floor", "rim", "tip"],
@@ -127,160 +125,4 @@ test "so does a copy of a bound" {
     No length works.
 
     """
-}
-
-// These drawings are small, so that ties and exact fits are common. Feature n is dimensioned from
-// an earlier one, unless the branches run out first.
-type Corner = Int where 0 <= it < 5
-type Small = Int where -3 <= it <= 3
-
-data Branch {
-  parent: Corner,
-  is_backward: Bool,
-  length: Small,
-  is_over: Bool,
-  is_under: Bool,
-  is_half: Bool,
-}
-
-type Branches = List<Branch> where 1 <= it.size <= 4
-
-// A requirement. With a `width`, `limit` is its min, and its max is that much more.
-data Wish { from: Corner, to: Corner, limit: Small, is_min: Bool, width: Corner? }
-type Wishes = List<Wish> where it.size <= 5
-data Limit { requirement: Text, from: Corner, to: Corner, value: Int, is_min: Bool }
-
-fn sketch(branches: [Branch]) -> List<Sketch> {
-  List.filled_by(branches.size, at => {
-    branch = branches[at]
-    (near, far) = (branch.parent % (at + 1), at + 1)
-    Sketch {
-      from: if branch.is_backward { far } else { near },
-      to: if branch.is_backward { near } else { far },
-      length: branch.length,
-      over: if branch.is_over { 2 } else { 0 },
-      under: if branch.is_under { 1 } else { 0 },
-      is_half: branch.is_half,
-    }
-  })
-}
-
-fn written(steps: Int, step: Int) -> Text { "{Millimetres.units(steps * step)}" }
-
-// Returns the drawing, and its requirements' limits for the model.
-fn draw(sketches: [Sketch], wishes: [Wish], step: Int) -> (Drawing, List<Limit>) {
-  var text = "units mm\nfeatures 0 1 2 3 4", limits = List<Limit>()
-  for at, it in sketches {
-    text.add("\ndimension d{at} {it.from} -> {it.to} {if it.is_half { "half" } else { "" }}")
-    text.add(" {written(it.length, step)} +{written(it.over, step)} -{written(it.under, step)}")
-  }
-
-  for at, wish in wishes.filter(wish => wish.from != wish.to) {
-    is_min = wish.is_min or wish.width is not none
-    first = Limit { requirement: "r{at}", from: wish.from, to: wish.to, value: wish.limit, is_min }
-    text.add("\nrequire r{at} {wish.from} -> {wish.to} {if is_min { "min" } else { "max" }}")
-    text.add(" {written(wish.limit, step)}")
-    limits.push(first)
-    if wish.width is some(width) {
-      text.add(" max {written(wish.limit + width, step)}")
-      limits.push(Limit { ..first, value: wish.limit + width, is_min: false })
-    }
-  }
-
-  (Sheet.read(text).drawing, limits)
-}
-
-// Returns how many half steps inside the limit the worst part is, or none if parts don't fix that
-// gap.
-fn worst_margin(sketches: [Sketch], limit: Limit) -> Int? {
-  var margins = List<Int>()
-  for choice in 0..1 << sketches.size {
-    measured = try make_part(sketches, limit.from, choice)[limit.to]
-    margins.push(if limit.is_min { measured - 2 * limit.value } else { 2 * limit.value - measured })
-  }
-
-  margins.min()
-}
-
-test "findings match the parts that can be made" (
-  branches: Branches,
-  wishes: Wishes,
-  is_fine: Bool,
-) {
-  (sketches, step) = (sketch(branches), step_size(is_fine))
-  (drawing, limits) = draw(sketches, wishes, step)
-  findings = check(drawing)
-  expect findings.size == wishes.count(wish => wish.from != wish.to)
-  for at, finding in findings {
-    expect finding.requirement == "r{at}"
-    own = limits.filter(limit => limit.requirement == finding.requirement)
-    worst = own.filter_map(limit => worst_margin(sketches, limit)).min().map(n => n * step)
-    expect finding.measurement()?.margin == worst.map(halves => ExactLength { halves })
-    expect match finding.verdict {
-      :met(_, margin) => worst is some(n) and n >= 0 and margin.units == n.floor_div(2)
-      :not_met(_, margin) => worst is some(n) and n < 0 and margin.units == n.floor_div(2)
-      :unconnected => worst is none
-    }
-  }
-}
-
-// Returns the lengths that meet the limit, of all from -100 to 100 half steps. No bound is as far
-// out as those. To try half steps, it makes the parts at twice the size.
-fn lengths_that_meet(sketches: [Sketch], index: Size, limit: Limit) -> List<Int> {
-  var resized = sketches.map(it => {
-    Sketch { ..it, length: 2 * it.length, over: 2 * it.over, under: 2 * it.under }
-  })
-
-  var working = List<Int>()
-  doubled = Limit { ..limit, value: 2 * limit.value }
-  for length in -100..=100 {
-    resized[index].length = length
-    if worst_margin(resized, doubled) is some(margin) and margin >= 0 { working.push(length) }
-  }
-
-  working
-}
-
-fn bound_at(halves: Int, rounded: Int, limit: Limit) -> Bound {
-  Bound {
-    length: Millimetres.units(rounded),
-    requirement: limit.requirement,
-    unrounded: if halves == 2 * rounded { none } else { ExactLength { halves } },
-  }
-}
-
-test "bounds match trying every length" (
-  branches: Branches,
-  wishes: Wishes,
-  pick: Corner,
-  is_fine: Bool,
-) {
-  (sketches, step) = (sketch(branches), step_size(is_fine))
-  (drawing, limits) = draw(sketches, wishes, step)
-  index = pick % sketches.size
-  var least: Bound? = none, most: Bound? = none, low = -100 * step, high = 100 * step
-  for limit in limits {
-    // A limit that doesn't depend on the dimension is met by no length, or by all.
-    working = lengths_that_meet(sketches, index, limit).map(length => length * step)
-    shortest = working.first() else continue
-    longest = working[working.size - 1]
-    if shortest > low {
-      low = shortest
-      least = bound_at(low, low.ceil_div(2), limit)
-    }
-
-    if longest < high {
-      high = longest
-      most = bound_at(high, high.floor_div(2), limit)
-    }
-  }
-
-  var unconnected = List<Text>()
-  for limit in limits {
-    if worst_margin(sketches, limit) is none { unconnected.push_unique(limit.requirement) }
-  }
-
-  must_be_positive = sketches[index].is_half and sketches[index].length > 0
-  expect solve(drawing, "d{index}")
-    == Solution { dimension: "d{index}", least, most, unconnected, must_be_positive }
 }
