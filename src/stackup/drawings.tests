@@ -1,5 +1,6 @@
 import ./dimensions { Span }
 import ./lengths
+import ./parts { Feature }
 
 // Builds a drawing of the features a to f. "ab" is a dimension from a to b, whose length is how far
 // apart those letters are, so all chains between two features agree.
@@ -45,15 +46,14 @@ test "later dimensions that close loops are named too" {
   expect conflict_in("ab bc ac de ed ca") == "ac against ab bc; ed ca"
 }
 
-type Feature = Int where 0 <= it < 6
 type Ends = (Feature, Feature)
-type Sketch = List<Ends> where it.size <= 12
+type Joins = List<Ends> where it.size <= 12
 
 // The model paints each feature, and gives two groups one colour when a dimension joins them.
 // Returns the positions of the dimensions whose ends had one colour already.
-fn loop_closers(sketch: [Ends]) -> List<Int> {
+fn loop_closers(joins: [Ends]) -> List<Int> {
   var colours = [0, 1, 2, 3, 4, 5], closers = List<Int>()
-  for index, (from, to) in sketch {
+  for index, (from, to) in joins {
     (kept, lost) = (colours[from], colours[to])
     if kept == lost { closers.push(index) }
     for edit colour in colours {
@@ -64,10 +64,10 @@ fn loop_closers(sketch: [Ends]) -> List<Int> {
   closers
 }
 
-fn expect_model_verdict(sketch: [Ends]) {
-  names = sketch.map(((from, to)) => "{"abcdef"[from..=from]}{"abcdef"[to..=to]}")
+fn expect_model_verdict(joins: [Ends]) {
+  names = joins.map(((from, to)) => "{"abcdef"[from..=from]}{"abcdef"[to..=to]}")
   numbered = List.filled_by(names.size, index => "{names[index]}{index}")
-  closers = loop_closers(sketch)
+  closers = loop_closers(joins)
   first = closers.first() else {
     expect drawn(numbered.join(" ")) succeeds
     return
@@ -79,8 +79,8 @@ fn expect_model_verdict(sketch: [Ends]) {
     and conflict.rival.all(link => numbered[..first].has(link.dimension.name))
 }
 
-test "a rejection names just the dimensions that close loops, in order" (sketch: Sketch) {
-  expect_model_verdict(sketch.filter(((from, to)) => from != to))
+test "a rejection names just the dimensions that close loops, in order" (joins: Joins) {
+  expect_model_verdict(joins.filter(((from, to)) => from != to))
 }
 
 test "five dimensions among four features are judged as the model does, in every order" {

@@ -51,7 +51,7 @@ test "a gap that's too long to hold is refused" {
 
 type Sketches = List<Sketch> where it.size <= 7
 
-test "matches the extremes of the parts that can be made" (
+test "a gap matches the extremes of the parts that can be made" (
   drawn: Sketches,
   from: Feature,
   to: Feature,

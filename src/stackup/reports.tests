@@ -78,13 +78,13 @@ test "whether a report is rounded depends on the unit that it's shown in" {
   expect admits_rounding("1 ±0", "24.4 ±0", :inch)
 }
 
-test "a name can't send escapes to the terminal" {
+test "a name in a gap's report can't send escapes to the terminal" {
   sheet = Sheet.read("units mm\nfeatures a \u{1b}[8m\ndimension \u{1b}[2J a -> \u{1b}[8m 1 ±0")
   gap = gaps.gap(sheet.drawing, "a", "\u{1b}[8m")
   expect not report(gap, Scale { unit: :millimetre, places: 3 }).contains("\u{1b}")
 }
 
-test "nor can a name in a finding or a solution" {
+test "a name in a finding or a solution can't send escapes to the terminal" {
   name = "\u{1b}[2J"
   scale = Scale { unit: :millimetre, places: 0 }
   expect report_findings([Finding { requirement: name, verdict: :unconnected }], scale)
@@ -170,7 +170,7 @@ fn thousandths(count: Int) -> Text {
 }
 
 // Returns a file whose dimensions lead from f0 to f1 and so on, and the rows that they should give.
-fn draw(chain: Chain, sheet_unit: Unit) -> (Text, List<Row>) {
+fn file_and_rows(chain: Chain, sheet_unit: Unit) -> (Text, List<Row>) {
   var text = "units {sheet_unit}\nfeatures f0\n", rows = List<Row>()
   for index, drawn in chain {
     (near, far) = ("f{index}", "f{index + 1}")
@@ -198,7 +198,7 @@ fn draw(chain: Chain, sheet_unit: Unit) -> (Text, List<Row>) {
   (text, rows)
 }
 
-fn verdict_on(total: Row) -> Str {
+fn expected_verdict(total: Row) -> Str {
   if total.largest < 0 { return "ALWAYS OVERLAPS:" }
   if total.smallest < 0 { return "MAY OVERLAP:" }
   if total.smallest == 0 { "May touch:" } else { "Always clear:" }
@@ -209,7 +209,7 @@ test "a drawing's whole report reads back against its exact limits" (
   sheet_unit: Unit,
   places: Places,
 ) {
-  (text, links) = draw(chain, sheet_unit)
+  (text, links) = file_and_rows(chain, sheet_unit)
   end = "f{chain.size}"
   total = Row {
     labels: "total f0 {end}",
@@ -235,7 +235,7 @@ test "a drawing's whole report reads back against its exact limits" (
     }
 
     notes = footer.lines()
-    expect notes[0].starts_with(verdict_on(total))
+    expect notes[0].starts_with(expected_verdict(total))
     expect notes.size == if was_rounded { 2 } else { 1 }
     expect notes[1..].all(note => note.starts_with("Limits are rounded outward."))
   }

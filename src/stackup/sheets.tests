@@ -1,5 +1,6 @@
 import ./gaps
 import ./lengths { Millimetres }
+import ./parts { Feature }
 import ./requirements { Fault }
 
 const heading = "units mm\nfeatures a b\n"
@@ -13,7 +14,7 @@ fn mistake_in(text: Str) -> (Int, Mistake)? {
   none
 }
 
-test "each way of writing a tolerance" {
+test "a tolerance may be written as one amount, or as two deviations" {
   expect span_of(each("10 ±0.1", "10 +-0.1", "10 +/-.1", "10. +0.1 -0.1", "1e1 ±0.10000000000000"))
     == Span { nominal: 10, smallest: 9.9, largest: 10.1 }
   expect span_of("10 +0.3 -0.1") == Span { nominal: 10, smallest: 9.9, largest: 10.3 }
@@ -367,15 +368,14 @@ test "a bad requirement is a mistake on its line, even in an over-dimensioned dr
     and why.fault == fault
 }
 
-type Feature = Int where 0 <= it < 5
 data Statement { from: Feature, to: Feature, length: i8, is_requirement: Bool }
 
 // Returns every gap of a file, or why it's rejected.
 fn answers(text: Str) -> Text {
   drawing = Sheet.read(text).drawing catch Rejection(why) { return "{why}" }
   var found = ""
-  for from in 0..5 {
-    for to in 0..5 {
+  for from in 0..6 {
+    for to in 0..6 {
       found.add("{gaps.gap(drawing, "{from}", "{to}")}" catch why { "{why}" })
     }
   }
@@ -384,7 +384,7 @@ fn answers(text: Str) -> Text {
 }
 
 test "requirements change no gap, and no rejection" (statements: List<Statement>) {
-  var plain = "units mm\nfeatures 0 1 2 3 4\n", mixed = copy plain
+  var plain = "units mm\nfeatures 0 1 2 3 4 5\n", mixed = copy plain
   for index, statement in statements.filter(it => it.from != it.to) {
     ends = "n{index} {statement.from} -> {statement.to}"
     if statement.is_requirement {

@@ -1,3 +1,36 @@
+// Uses the library as a caller would, through its interface alone.
+
+fn radius(name: Str, to: Str, diameter: Span) -> Dimension {
+  Dimension { name, from: "axis", to, span: diameter, is_half: true }
+}
+
+// A shaft in a bore, with a requirement on the film between their walls.
+fn bearing(bore: Span, shaft: Span, least: Length, most: Length) -> Drawing {
+  var drawing = Drawing.new(
+    ["axis", "outer", "inner"],
+    [radius("bore", "outer", bore), radius("shaft", "inner", shaft)],
+  )
+  film = Requirement { name: "film", from: "inner", to: "outer", min: least, max: most }
+  drawing.add_requirement(film)
+  drawing
+}
+
+fn picometres(count: Int) -> Span { Span.toleranced(Millimetres.units(count), over: 0, under: 0) }
+
+// Half of the hole is 1.0000000005, and the wall is 1 beyond that.
+fn odd_hole() -> Drawing {
+  Sheet.read("""
+    units mm
+    features axis edge wall
+    dimension hole axis -> edge half 2.000000001 ±0
+    dimension rest edge -> wall 1 ±0
+    require r axis -> wall min 0 max 3
+    """).drawing
+}
+
+const fine = Scale { unit: :millimetre, places: 10 }
+const overlap = Span { nominal: -1, smallest: -1, largest: -1 }
+
 test "a drawing can be built and asked about without a file" {
   drawing = Drawing.new(
     ["floor", "rim", "tip"],
@@ -33,21 +66,6 @@ test "requirements can be added, checked and solved for without a file" {
     == Solution { dimension: "pin", least: Bound { length: 9.6, requirement: "reach" }, most: none }
 }
 
-fn radius(name: Str, to: Str, diameter: Span) -> Dimension {
-  Dimension { name, from: "axis", to, span: diameter, is_half: true }
-}
-
-// A shaft in a bore, with a requirement on the film between their walls.
-fn bearing(bore: Span, shaft: Span, least: Length, most: Length) -> Drawing {
-  var drawing = Drawing.new(
-    ["axis", "outer", "inner"],
-    [radius("bore", "outer", bore), radius("shaft", "inner", shaft)],
-  )
-  film = Requirement { name: "film", from: "inner", to: "outer", min: least, max: most }
-  drawing.add_requirement(film)
-  drawing
-}
-
 test "a half dimension is halved in a gap and a finding, and solved for as a whole diameter" {
   bore = Span.toleranced(20, over: 0.021, under: 0)
   drawing = bearing(bore, Span.toleranced(20, over: -0.007, under: 0.02), 0.005, 0.025)
@@ -68,8 +86,6 @@ test "a half dimension is halved in a gap and a finding, and solved for as a who
   }
 }
 
-fn picometres(count: Int) -> Span { Span.toleranced(Millimetres.units(count), over: 0, under: 0) }
-
 test "half a picometre decides the fit and the verdict, and two halves make a whole" {
   (bore, fit, halves) =
     each((4, Fit.always_clear, 1), (3, Fit.may_touch, 0), (2, Fit.always_overlaps, -1))
@@ -83,20 +99,6 @@ test "half a picometre decides the fit and the verdict, and two halves make a wh
   expect finding.measurement()?.margin == ExactLength { halves }
 }
 
-// Half of the hole is 1.0000000005, and the wall is 1 beyond that.
-fn odd_hole() -> Drawing {
-  Sheet.read("""
-    units mm
-    features axis edge wall
-    dimension hole axis -> edge half 2.000000001 ±0
-    dimension rest edge -> wall 1 ±0
-    require r axis -> wall min 0 max 3
-    """).drawing
-}
-
-const fine = Scale { unit: :millimetre, places: 10 }
-const overlap = Span { nominal: -1, smallest: -1, largest: -1 }
-
 test "a copy of a gap follows its new values, and the original keeps its half picometre" {
   found = gap(odd_hole(), "axis", "edge")
   expect report(found, fine).contains("edge  1.0000000005  1.0000000005  1.0000000005\n\nAlways")
@@ -106,7 +108,7 @@ test "a copy of a gap follows its new values, and the original keeps its half pi
   expect report(changed, fine).contains("-1.0000000000  -1.0000000000  -1.0000000000\n\nALWAYS")
 }
 
-test "so does a copy of a finding" {
+test "a copy of a finding follows its new verdict, and the original keeps its half picometre" {
   found = check(odd_hole())[0]
   expect report_findings([found, Finding { ..found, verdict: :not_met(overlap, -1) }], fine) == """
     r: met, 2.0000000005 to 2.0000000005 mm, margin 0.9999999995
@@ -115,7 +117,7 @@ test "so does a copy of a finding" {
     """
 }
 
-test "so does a copy of a bound" {
+test "a copy of a bound follows its new length, and the original keeps its half picometre" {
   found = solve(odd_hole(), "rest")
   most = found.most else panic("the requirement has a max")
   expect report_solution(found, fine).ends_with("at most 1.9999999995 mm, for r\n")
