@@ -1,4 +1,5 @@
-// Reads a drawing from text such as this. README.md describes the format.
+// Reads a drawing from text such as this. README.md describes the format, and line_ends.stet reads
+// each line's numbers and unit.
 //
 //     units mm
 //     features floor rim tip centre
@@ -6,9 +7,10 @@
 //     dimension pin    floor -> tip  0.39 ±0.005 in  # bought in
 //     dimension ball   floor -> centre  half 8 ±0.01
 //     require   recess tip -> rim   min 0.1 max 1
-import ./dimensions { Dimension, Span, ToleranceError }
+import ./dimensions { Dimension, ToleranceError }
 import ./drawings { Drawing, Rejection }
-import ./lengths { Length, Number, Unit }
+import ./lengths { Unit }
+import ./line_ends { read_limits, read_size, read_unit }
 import ./requirements { BadRequirement, Requirement }
 
 // A drawing, and the unit that it's drawn in. `other_units` has the unit of each dimension whose
@@ -199,115 +201,16 @@ fn Draft.add(edit self, number: Int, words: [Str]) {
   }
 }
 
-fn read_unit(symbol: Str) -> Unit {
-  Unit.from_symbol(symbol) else fail Mistake.unknown_unit(symbol)
-}
-
 // Returns the dimension, and the unit that its line is in.
 fn read_dimension(words: [Str], sheet_unit: Unit) -> (Dimension, Unit) {
   [name, from, "->", to, next, ..] = words else fail Mistake.malformed_dimension
   is_half = next == "half"
-  size = if is_half { words[5..] } else { words[4..] }
-  nominal = size.first() else fail Mistake.malformed_dimension
-  (tolerance, unit) = split_off_unit(size[1..], sheet_unit, is_tolerance)
-  (Dimension { name, from, to, span: read_span(nominal, tolerance, unit), is_half }, unit)
+  (span, unit) = read_size(if is_half { words[5..] } else { words[4..] }, sheet_unit)
+  (Dimension { name, from, to, span, is_half }, unit)
 }
 
 fn read_requirement(words: [Str], sheet_unit: Unit) -> Requirement {
   [name, from, "->", to, ..] = words else fail Mistake.malformed_requirement
-  if lacks_last_number(words[4..]) { fail Mistake.malformed_requirement }
-  (limits, unit) = split_off_unit(words[4..], sheet_unit, are_limits)
-  match limits {
-    ["min", least] => Requirement { name, from, to, min: read_length(least, unit) }
-    ["max", most] => Requirement { name, from, to, max: read_length(most, unit) }
-    ["min", least, "max", most] => Requirement {
-      name,
-      from,
-      to,
-      min: read_length(least, unit),
-      max: read_length(most, unit),
-    }
-    else => fail Mistake.malformed_requirement
-  }
-}
-
-// Says whether the words are a requirement's whole limits, whatever their unit and size.
-fn are_limits(words: [Str]) -> Bool {
-  match words {
-    ["min" | "max", limit] => is_number(limit)
-    ["min", least, "max", most] => is_number(least) and is_number(most)
-    else => false
-  }
-}
-
-// Says whether the limits stop at a "min" or a "max". After whole limits, only the "max" that may
-// follow a min counts, since anything else there can only be a unit.
-fn lacks_last_number(words: [Str]) -> Bool {
-  if words.last() is not some("min" | "max") { return false }
-  words is ["min", _, "max"] or not are_limits(words[..words.size - 1])
-}
-
-// Returns the words before a line's own unit, if it has one, and the unit that they're in. The last
-// word is taken for a unit if it's all letters, or if the words are whole without it.
-fn split_off_unit(words: [Str], sheet_unit: Unit, are_whole: fn([Str]) -> Bool) -> ([Str], Unit) {
-  last = words.last() else return (words, sheet_unit)
-  before = words[..words.size - 1]
-  if last.bytes.all(byte => byte.is_letter()) or are_whole(before) {
-    (before, read_unit(last))
-  } else {
-    (words, sheet_unit)
-  }
-}
-
-fn read_span(nominal: Str, tolerance: [Str], unit: Unit) -> Span {
-  length = read_length(nominal, unit)
-  (over, under) = read_tolerance(tolerance, unit)
-  Span.toleranced(length, over, under) catch error { fail Mistake.bad_limits(error) }
-}
-
-// Returns how far a length may run over and under. There's no default, since a tolerance that was
-// forgotten would make a gap look safer than it is.
-fn read_tolerance(words: [Str], unit: Unit) -> (Length, Length) {
-  if words is [upper, lower] and not is_tolerance(words[..1]) {
-    return (read_deviation(upper, unit), -read_deviation(lower, unit))
-  }
-
-  [both] = words else fail Mistake.malformed_tolerance
-  amount = read_length(after_plus_or_minus(both) else fail Mistake.malformed_tolerance, unit)
-  (amount, amount)
-}
-
-// Says whether the words are a whole tolerance, whatever their unit and size.
-fn is_tolerance(words: [Str]) -> Bool {
-  match words {
-    [both] => after_plus_or_minus(both) is some(digits) and is_number(digits)
-    [_, _] => words.all(word => is_number(word) and is_written_as_deviation(word))
-    else => false
-  }
-}
-
-fn after_plus_or_minus(word: Str) -> Str? {
-  word.strip_prefix("±") else word.strip_prefix("+-") else word.strip_prefix("+/-")
-}
-
-fn read_deviation(word: Str, unit: Unit) -> Length {
-  deviation = read_length(word, unit)
-  if not is_written_as_deviation(word) { fail Mistake.malformed_tolerance }
-  deviation
-}
-
-// Only zero may go without a sign, since "0.3 0.1" could mean +0.3 -0.1 or +0.3 +0.1.
-fn is_written_as_deviation(number: Str) -> Bool {
-  if number.starts_with("+") or number.starts_with("-") { return true }
-
-  // In "1 000 -0.5", the zeros are the length's thousands.
-  Number.read(number) == 0 and not number.starts_with("000")
-}
-
-fn is_number(word: Str) -> Bool { word.to_float() is not none }
-
-fn read_length(word: Str, unit: Unit) -> Length {
-  if not is_number(word) { fail Mistake.not_a_number(word) }
-  number = Number.read(word) else fail Mistake.inexact_number(word)
-  unit.length(number) else fail Mistake.inexact_number(word)
+  (least, most) = read_limits(words[4..], sheet_unit)
+  Requirement { name, from, to, min: least, max: most }
 }

@@ -1,5 +1,6 @@
+import ./dimensions { Span }
 import ./gaps
-import ./lengths { Millimetres }
+import ./lengths { Length, Millimetres }
 import ./parts { Feature }
 import ./requirements { Fault }
 
