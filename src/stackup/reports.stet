@@ -4,7 +4,8 @@ import unicode
 import ./checks { Finding, Measurement }
 import ./dimensions { ExactSpan }
 import ./gaps { Fit, Gap }
-import ./lengths { Figure, Scale, digits_of, is_numeral }
+import ./lengths { Figure, Scale }
+import ./numerals { digits_of, is_numeral }
 import ./solutions { Bound, Outcome, Solution }
 
 // Returns a table with a row for each link and one for the total, and then says whether it fits.
