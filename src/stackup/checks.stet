@@ -16,7 +16,7 @@ pub type Verdict = met(gap: Span, margin: Length) | not_met(gap: Span, margin: L
 pub data Measurement { gap: ExactSpan, margin: ExactLength }
 
 // Returns the gap and margin as a verdict holds them.
-fn Measurement.rounded(self) -> (Span, Length) { (@gap.rounded(), @margin.to_length(:floor)) }
+fn Measurement.to_picometres(self) -> (Span, Length) { (@gap.to_span(), @margin.to_length(:floor)) }
 
 // Returns the exact gap and margin, or none if the requirement is unconnected. In a copy whose
 // verdict has been given other values, `unrounded` is out of date, and is ignored.
@@ -24,14 +24,14 @@ pub fn Finding.measurement(self) -> Measurement? {
   // This holds for every Finding, even one that a caller has built or changed.
   claim match @verdict {
     :met(gap, margin) | :not_met(gap, margin) => result is some(exact)
-      and exact.gap.rounded() == gap
+      and exact.gap.to_span() == gap
       and exact.margin.halves.floor_div(2) == margin.units
     :unconnected => result is none
   }
 
   match @verdict {
     :met(gap, margin) | :not_met(gap, margin) => {
-      if @unrounded is some(exact) and exact.rounded() == (gap, margin) { return exact }
+      if @unrounded is some(exact) and exact.to_picometres() == (gap, margin) { return exact }
       Measurement { gap: gap.exact(), margin: lengths.exact(margin) }
     }
     :unconnected => none
@@ -63,7 +63,7 @@ pub fn check(drawing: Drawing) -> List<Finding> fails TooLong {
 pub spec fn is_right(finding: Finding, forest: Forest, requirement: Requirement) -> Bool {
   links = chain_for(forest, requirement) else return finding.verdict is :unconnected
   Measurement { gap, margin } = finding.measurement() else return false
-  (span, room) = (gap.rounded(), margin.to_length(:floor))
+  (span, room) = (gap.to_span(), margin.to_length(:floor))
   adds_up_to(links, gap)
     and requirement.has_margin(gap.smallest.halves, gap.largest.halves, margin.halves)
     and finding.verdict == if margin.halves >= 0 { :met(span, room) } else { :not_met(span, room) }
@@ -94,7 +94,7 @@ fn judge(drawing: Drawing, requirement: Requirement) -> Finding {
   margin = lengths.from_halves(least_room(requirement, gap))
     else fail TooLong { requirement: name, quantity: :margin }
   exact = Measurement { gap, margin }
-  (span, room) = exact.rounded()
+  (span, room) = exact.to_picometres()
   Finding {
     requirement: name,
     verdict: if margin.halves >= 0 { :met(span, room) } else { :not_met(span, room) },

@@ -42,8 +42,8 @@ pub fn Span.exact(self) -> ExactSpan {
   }
 }
 
-// Rounds to whole picometres: the limits outward, and the nominal value toward zero.
-pub fn ExactSpan.rounded(self) -> Span {
+// Returns it in whole picometres: the limits go outward, and the nominal value toward zero.
+internal fn ExactSpan.to_span(self) -> Span {
   claim @smallest.halves - 1 <= 2 * result.smallest.units <= @smallest.halves
   claim @largest.halves <= 2 * result.largest.units <= @largest.halves + 1
   claim result.nominal.units == @nominal.halves / 2
@@ -55,7 +55,14 @@ pub fn ExactSpan.rounded(self) -> Span {
   }
 }
 
-// Says whether `rounded` loses nothing.
+// The name by which callers know `to_span`.
+pub fn ExactSpan.rounded(self) -> Span {
+  claim same as ExactSpan.to_span
+
+  @to_span()
+}
+
+// Says whether `to_span` loses nothing.
 pub fn ExactSpan.is_whole(self) -> Bool {
   @nominal.is_whole() and @smallest.is_whole() and @largest.is_whole()
 }
@@ -131,7 +138,7 @@ pub fn Link.exact_contribution(self) -> ExactSpan {
   }
 }
 
-// The same, rounded outward to whole picometres.
+// The same in whole picometres, with its limits moved outward.
 pub fn Link.contribution(self) -> Span {
   spec exact = @exact_contribution()
 
@@ -146,5 +153,5 @@ pub fn Link.contribution(self) -> Span {
       and result.largest == -@dimension.span.smallest
   }
 
-  @exact_contribution().rounded()
+  @exact_contribution().to_span()
 }

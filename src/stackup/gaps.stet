@@ -11,9 +11,9 @@ pub data Gap { from: Text, to: Text, links: List<Link>, span: Span, unrounded: E
 // In a copy whose `span` has been changed, `unrounded` is out of date, and is ignored.
 pub fn Gap.exact_span(self) -> ExactSpan {
   // This holds for every Gap, even one that a caller has built or changed.
-  claim result.rounded() == @span
+  claim result.to_span() == @span
 
-  if @unrounded is some(exact) and exact.rounded() == @span { exact } else { @span.exact() }
+  if @unrounded is some(exact) and exact.to_span() == @span { exact } else { @span.exact() }
 }
 
 // Why a question has no answer.
@@ -39,7 +39,7 @@ pub fn gap(drawing: Drawing, from: Str, to: Str) -> Gap {
       and result.to == to
       and is_chain(dimensions, result.links, from, to)
       and adds_up_to(result.links, result.exact_span())
-      and result.span == result.exact_span().rounded()
+      and result.span == result.exact_span().to_span()
   }
 
   // Without a half dimension, `span` is the exact answer.
@@ -70,7 +70,7 @@ pub fn gap(drawing: Drawing, from: Str, to: Str) -> Gap {
     from,
     to,
     links,
-    span: span.rounded(),
+    span: span.to_span(),
     unrounded: if span.is_whole() { none } else { span },
   }
 }

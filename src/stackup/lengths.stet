@@ -1,6 +1,13 @@
 // The two kinds of length: a Length is what a caller gives and gets, and an ExactLength is what's
 // worked out in between. The parts have the units that they're read in, and the figures that
 // they're shown as.
+//
+// There are two kinds of rounding, and the library's names keep them apart:
+// - `to_length`, `to_span` and `to_picometres` go from half-picometres to whole ones.
+// - `round_down`, `round_up`, `round_to_nearest` and `needs_rounding` go to the places that are
+//   printed.
+// Two names that callers rely on say "round" for the first kind: `ExactSpan.rounded`, and the field
+// `unrounded`.
 part lengths/units, lengths/figures
 
 import ./numerals { digits_of, is_numeral, unsigned, without_point, zeros_add_nothing }
@@ -51,7 +58,7 @@ pub fn ExactLength.negated(self) -> ExactLength { ExactLength { halves: -@halves
 // Says whether it's a whole number of picometres.
 pub fn ExactLength.is_whole(self) -> Bool { @halves % 2 == 0 }
 
-// Rounds to a whole number of picometres.
+// Returns it in whole picometres. `rounding` says which way a half goes.
 pub fn ExactLength.to_length(self, rounding: Round) -> Length {
   picometres = @halves.div_round(2, rounding) else panic("2 isn't zero")
   from_picometres(picometres) else panic("the two have the same range")

@@ -28,8 +28,8 @@ pub fn report(gap: Gap, scale: Scale) -> Text {
   heading = printf.replace_control_chars("Gap from {gap.from} to {gap.to}, in {scale.unit.plural}")
   grid = unicode.format_table(rows, [:left, :left, :left, :left, :right, :right, :right])
   var text = "{heading}\n\n{grid}\n{verdict(gap.fit())}\n"
-  if is_rounded(gap.exact_span(), scale)
-      or gap.links.any(link => is_rounded(link.exact_contribution(), scale)) {
+  if needs_rounding(gap.exact_span(), scale)
+      or gap.links.any(link => needs_rounding(link.exact_contribution(), scale)) {
     text.add("Limits are rounded outward. The total and the verdict come from the exact values.\n")
   }
 
@@ -69,7 +69,7 @@ fn cells(span: ExactSpan, scale: Scale) -> List<Text> {
   ["{shown.nominal}", "{shown.smallest}", "{shown.largest}"]
 }
 
-fn is_rounded(span: ExactSpan, scale: Scale) -> Bool {
+fn needs_rounding(span: ExactSpan, scale: Scale) -> Bool {
   span.nominal.needs_rounding(scale)
     or span.smallest.needs_rounding(scale)
     or span.largest.needs_rounding(scale)

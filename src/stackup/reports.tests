@@ -156,7 +156,7 @@ test "any length reads back from its figures, in every unit and at every place" 
     for places in 0..=12 {
       scale = Scale { unit, places }
       was_rounded = read_back(cells(span, scale).join(" "), row, scale)
-      expect was_rounded == is_rounded(span, scale)
+      expect was_rounded == needs_rounding(span, scale)
     }
   }
 }
