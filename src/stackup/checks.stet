@@ -6,8 +6,7 @@ import ./forests { Forest }
 import ./lengths { ExactLength, Length }
 import ./requirements { Requirement, TooLong }
 
-// If a value ends in half a picometre, the verdict's gap is rounded outward and its margin down,
-// and `unrounded` has the exact values.
+// The verdict on one requirement. stackup.stet explains `unrounded`.
 pub data Finding { requirement: Text, verdict: Verdict, unrounded: Measurement? = none }
 
 // `margin` is how far the gap stays inside the nearer limit, and is negative if it can be outside.
@@ -18,8 +17,7 @@ pub data Measurement { gap: ExactSpan, margin: ExactLength }
 // Returns the gap and margin as a verdict holds them.
 fn Measurement.to_picometres(self) -> (Span, Length) { (@gap.to_span(), @margin.to_length(:floor)) }
 
-// Returns the exact gap and margin, or none if the requirement is unconnected. In a copy whose
-// verdict has been given other values, `unrounded` is out of date, and is ignored.
+// Returns the gap and margin to half a picometre, or none if the requirement is unconnected.
 pub fn Finding.measurement(self) -> Measurement? {
   // This holds for every Finding, even one that a caller has built or changed.
   claim match @verdict {

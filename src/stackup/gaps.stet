@@ -4,11 +4,11 @@ import ./dimensions { ExactSpan, Link, Span }
 import ./drawings { Drawing }
 
 // `span` is how much further along the axis `to` lies than `from`, so a negative value is an
-// overlap. `links` is the chain that leads from the one to the other. If a value ends in half a
-// picometre, `span` is rounded outward, and `unrounded` has the exact values.
+// overlap. `links` is the chain that leads from the one to the other. stackup.stet explains
+// `unrounded`.
 pub data Gap { from: Text, to: Text, links: List<Link>, span: Span, unrounded: ExactSpan? = none }
 
-// In a copy whose `span` has been changed, `unrounded` is out of date, and is ignored.
+// Returns the span to half a picometre.
 pub fn Gap.exact_span(self) -> ExactSpan {
   // This holds for every Gap, even one that a caller has built or changed.
   claim result.to_span() == @span
@@ -39,7 +39,6 @@ pub fn gap(drawing: Drawing, from: Str, to: Str) -> Gap {
       and result.to == to
       and is_chain(dimensions, result.links, from, to)
       and adds_up_to(result.links, result.exact_span())
-      and result.span == result.exact_span().to_span()
   }
 
   // Without a half dimension, `span` is the exact answer.

@@ -7,7 +7,7 @@
 // - `round_down`, `round_up`, `round_to_nearest` and `needs_rounding` go to the places that are
 //   printed.
 // Two names that callers rely on say "round" for the first kind: `ExactSpan.rounded`, and the field
-// `unrounded`.
+// `unrounded`, which stackup.stet explains.
 part lengths/units, lengths/figures
 
 import ./numerals { digits_of, is_numeral, unsigned, without_point, zeros_add_nothing }

@@ -22,11 +22,10 @@ pub data Solution {
   must_be_positive: Bool = false,
 }
 
-// `requirement` is the first that sets this bound. If it ends in half a picometre, `length` is
-// rounded inward, and `unrounded` has the exact value.
+// `requirement` is the first that sets this bound. stackup.stet explains `unrounded`.
 pub data Bound { length: Length, requirement: Text, unrounded: ExactLength? = none }
 
-// In a copy whose `length` is no longer next to it, `unrounded` is out of date, and is ignored.
+// Returns the length to half a picometre.
 pub fn Bound.exact_length(self) -> ExactLength {
   // It's within half a picometre of `length`, even if a caller has built or changed the Bound.
   claim 2 * @length.units - 1 <= result.halves <= 2 * @length.units + 1

@@ -3,6 +3,19 @@
 //     sheet = stackup.Sheet.read(text)
 //     gap = stackup.gap(sheet.drawing, "tip", "rim")
 //     if gap.fit().can_overlap { … }
+//
+// The field `unrounded`
+//
+// A Gap, a Finding and a Bound hold Lengths, which are whole picometres, but a half dimension can
+// leave half of one. Each then holds its values rounded to the safe side: a span outward, a margin
+// down, and a bound inward. The exact values go in `unrounded`, which is otherwise none.
+//
+// A caller may copy an answer and change its values, which leaves `unrounded` out of date. So read
+// it through `Gap.exact_span`, `Finding.measurement` or `Bound.exact_length`, as the verdicts and
+// reports do. Those only use it while it still agrees with the rounded values, and otherwise take
+// those as exact. A Gap and a Finding test that by rounding it again. A Bound can't, since a least
+// is rounded up and a most down, and it doesn't know which it is. So it accepts a value within half
+// a picometre on either side.
 pub module
 
 import ./checks
