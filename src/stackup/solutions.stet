@@ -110,21 +110,16 @@ pub fn solve(drawing: Drawing, name: Str) -> Solution fails UnknownDimension | T
 
     invariant if has_no_halves(dimensions) { is_whole(least?.halves) and is_whole(most?.halves) }
 
-    (low, high) = allowed_lengths(drawing, requirement, dimension)
-    if low is some(halves) and (least is not some(best) or halves > best.halves) {
-      least = Candidate { halves, requirement: requirement.name }
-    }
-
-    if high is some(halves) and (most is not some(best) or halves < best.halves) {
-      most = Candidate { halves, requirement: requirement.name }
-    }
+    allowed = allowed_lengths(drawing, requirement, dimension)
+    tighten(edit least, :least, allowed.least, requirement.name)
+    tighten(edit most, :most, allowed.most, requirement.name)
   }
 
   unconnected = drawing.requirements.filter(it => not drawing.forest.connects(it.from, it.to))
   Solution {
     dimension: name,
-    least: to_bound(least, :ceiling),
-    most: to_bound(most, :floor),
+    least: to_bound(least, :least),
+    most: to_bound(most, :most),
     unconnected: unconnected.map(it => it.name),
     must_be_positive: dimension.is_half and dimension.span.nominal > 0,
   }
@@ -169,36 +164,55 @@ spec fn is_between(low: i128?, length: Int, high: i128?) -> Bool {
 
 spec fn is_whole(bound: i128?) -> Bool { bound is not some(halves) or halves % 2 == 0 }
 
+// Which of a solution's two bounds is meant.
+table Side | inward: Round {
+  least    | :ceiling
+  most     | :floor
+}
+
+fn Side.is_tighter(self, bound: i128, than: i128) -> Bool {
+  match self {
+    :least => bound > than
+    :most => bound < than
+  }
+}
+
 // The tightest bound so far. It needn't fit in a Length, since a tighter one may follow.
 type Candidate { halves: i128, requirement: Text }
 
-fn to_bound(tightest: Candidate?, inward: Round) -> Bound? {
+// Takes in one requirement's bound on that side, if it has one. The earlier requirement wins a tie.
+fn tighten(edit tightest: Candidate?, side: Side, bound: i128?, requirement: Str) {
+  halves = bound else return
+  if tightest is not some(best) or side.is_tighter(halves, than: best.halves) {
+    tightest = Candidate { halves, requirement }
+  }
+}
+
+fn to_bound(tightest: Candidate?, side: Side) -> Bound? {
   Candidate { halves, requirement } = try tightest
   length = lengths.from_halves(halves) else fail TooLong { requirement, quantity: :bound }
   unrounded: ExactLength? = if length.is_whole() { none } else { length }
-  Bound { length: length.to_length(inward), requirement, unrounded }
+  Bound { length: length.to_length(side.inward), requirement, unrounded }
 }
 
-// Returns the least and most that one requirement allows the dimension to be, in half-picometres.
-fn allowed_lengths(
-  drawing: Drawing,
-  requirement: Requirement,
-  dimension: Dimension,
-) -> (i128?, i128?) {
+// The least and most that one requirement allows a dimension to be, in half-picometres.
+type Allowed { least: i128? = none, most: i128? = none }
+
+fn allowed_lengths(drawing: Drawing, requirement: Requirement, dimension: Dimension) -> Allowed {
   proved require is_valid_in(drawing.forest, requirement)
   claim if succeeds {
     every length: i128 {
-      is_between(result.0, length, result.1)
+      is_between(result.least, length, result.most)
         == accepts(drawing.forest, requirement, dimension, length)
     }
   }
 
   claim if succeeds and has_no_halves(drawing.forest.dimensions) {
-    is_whole(result.0) and is_whole(result.1)
+    is_whole(result.least) and is_whole(result.most)
   }
 
-  links = drawing.forest.chain(requirement.from, requirement.to) else return (none, none)
-  link = links.first_where(it => it.dimension == dimension) else return (none, none)
+  links = drawing.forest.chain(requirement.from, requirement.to) else return Allowed {}
+  link = links.first_where(it => it.dimension == dimension) else return Allowed {}
   proof chains.sums_are_whole(links)
   gap = chains.total(links) else fail TooLong { requirement: requirement.name, quantity: :gap }
 
@@ -212,7 +226,10 @@ fn allowed_lengths(
 
   // A diameter has twice the room that its half has.
   factor = if dimension.is_half { 2 } else { 1 }
-  (shorter.map(room => nominal - factor * room), longer.map(room => nominal + factor * room))
+  Allowed {
+    least: shorter.map(room => nominal - factor * room),
+    most: longer.map(room => nominal + factor * room),
+  }
 }
 
 pub type Outcome =
@@ -222,20 +239,27 @@ pub type Outcome =
   | no_diameter_works  // The bounds don't cross, but leave no diameter above zero.
   | unconnected        // They leave a length, but some requirement couldn't be judged.
 
-// Says whether the bounds leave a length that can be written at this scale.
+// Says whether there's a length to offer at this scale, or else gives the first reason why not:
+// 1. The exact bounds cross.
+// 2. The dimension is a diameter that has to stay above zero, and the bounds don't let it.
+// 3. The lengths that are left all need more places.
+// 4. Some requirement is unconnected, and might rule them out.
 pub fn Solution.outcome(self, scale: Scale) -> Outcome {
-  spec low = @least?.exact_length()
-  spec high = @most?.exact_length()
-  spec bounds_cross = low is some(least) and high is some(most) and least.halves > most.halves
+  spec bounds_cross = @least?.exact_length() is some(least)
+    and @most?.exact_length() is some(most)
+    and least.halves > most.halves
+  spec leaves_no_diameter =
+    @must_be_positive and @most?.exact_length() is some(most) and most.halves <= 0
 
   claim (result is :no_length_works) == bounds_cross
-  claim (result is :no_diameter_works)
-    == (not bounds_cross and @must_be_positive and high is some(most) and most.halves <= 0)
+  claim (result is :no_diameter_works) == (not bounds_cross and leaves_no_diameter)
 
   // Either the rounded bounds are within the exact ones, or no figure that will do is.
   claim if result is :works | :unconnected {
-    (low is not some(least) or @allows_figure(least.round_up(scale).digits, scale))
-      and (high is not some(most) or @allows_figure(most.round_down(scale).digits, scale))
+    (@least?.exact_length() is not some(least)
+        or @allows_figure(least.round_up(scale).digits, scale))
+      and (@most?.exact_length() is not some(most)
+        or @allows_figure(most.round_down(scale).digits, scale))
       and (not @must_be_positive or @allows_a_positive_figure(scale))
   } else {
     every digits: i128 {
@@ -246,17 +270,23 @@ pub fn Solution.outcome(self, scale: Scale) -> Outcome {
   claim if @unconnected.is_empty() { result is not :unconnected } else { result is not :works }
 
   if @most?.exact_length() is some(most) {
-    least = @least?.exact_length()
-    longest = most.round_down(scale).digits
-    if least is some(length) and length.halves > most.halves { return :no_length_works }
+    if @least?.exact_length() is some(least) and least.halves > most.halves {
+      return :no_length_works
+    }
+
     if @must_be_positive and most.halves <= 0 { return :no_diameter_works }
-    if least is some(length) and length.round_up(scale).digits > longest { return :too_few_places }
-    if @must_be_positive and longest == 0 { return :too_few_places }
+
+    most_digits = most.round_down(scale).digits
+    if @least?.exact_length() is some(least) and least.round_up(scale).digits > most_digits {
+      return :too_few_places
+    }
+
+    if @must_be_positive and most_digits == 0 { return :too_few_places }
   }
 
   // With no most, any figure that's long enough will do.
-  prove if high is none {
-    @allows_figure(max(1, low?.round_up(scale).digits else 1), scale)
+  prove if @most is none {
+    @allows_figure(max(1, @least?.exact_length().round_up(scale).digits else 1), scale)
   }
 
   if @unconnected.is_empty() { :works } else { :unconnected }
