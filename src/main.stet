@@ -8,29 +8,33 @@ import ./stackup/stackup {
 
 // Finds worst-case gaps in a part drawing.
 type Command =
-  | check(file: cli.File, Display)  // check for over-dimensioning, and judge each requirement
-  | gap(file: cli.File, from: Text, to: Text, Display)  // find the smallest and largest gap
+  // check for over-dimensioning, and judge each requirement
+  | check(file: cli.File, UnitOption, PlacesOption)
+  // find the smallest and largest gap
+  | gap(file: cli.File, from: Text, to: Text, UnitOption, PlacesOption)
   // find the lengths that meet the requirements
-  | solve(file: cli.File, dimension: Text, SolveDisplay)
+  | solve(file: cli.File, dimension: Text, SolveUnitOption, PlacesOption)
 
-data Display {
-  unit: Unit?,      // um, mm, cm, m, thou or in (default: the drawing's)
-  places: Places?,  // decimal places (default: 3 for mm, 4 for in)
+data UnitOption {
+  unit: Unit?,  // um, mm, cm, m, thou or in (default: the drawing's)
 }
 
-// The same options, with the help that's true of `solve`.
-data SolveDisplay {
-  unit: Unit?,      // um, mm, cm, m, thou or in (default: that of the dimension's line)
+// A field's comment is its help, and `solve` has another default to tell of.
+data SolveUnitOption {
+  unit: Unit?,  // um, mm, cm, m, thou or in (default: that of the dimension's line)
+}
+
+data PlacesOption {
   places: Places?,  // decimal places (default: 3 for mm, 4 for in)
 }
 
 Command is cli.Cli
-SolveDisplay is cli.Cli { unit as "--unit UNIT", places as "--places" }
-Display is cli.Cli { unit as "--unit UNIT", places as "--places" }
+UnitOption is cli.Cli { unit as "--unit UNIT" }
+SolveUnitOption is cli.Cli { unit as "--unit UNIT" }
+PlacesOption is cli.Cli { places as "--places" }
 
-fn Display.scale(self, default_unit: Unit) -> Scale {
-  unit = @unit else default_unit
-  Scale { unit, places: @places else unit.usual_places }
+fn scale_in(unit: Unit, places: Places?) -> Scale {
+  Scale { unit, places: places else unit.usual_places }
 }
 
 table Exit         | code: u8 {
@@ -43,7 +47,7 @@ table Exit         | code: u8 {
   unconnected      | 4
 }
 
-fn check(file: cli.File, display: Display) -> Exit {
+fn check(file: cli.File, unit: Unit?, places: Places?) -> Exit {
   claim if succeeds {
     any stackup.check(_) returned found {
       (result.code == 0) == found.all(it => it.verdict is :met(_, _))
@@ -55,13 +59,13 @@ fn check(file: cli.File, display: Display) -> Exit {
   sheet = Sheet.read(io.read_text(file.path()))
   findings = stackup.check(sheet.drawing)
   count = sheet.drawing.dimensions().size.with_noun("dimension", "dimensions")
-  lines = stackup.report_findings(findings, display.scale(sheet.unit))
+  lines = stackup.report_findings(findings, scale_in(unit else sheet.unit, places))
   io.write_stdout("No feature is over-dimensioned ({count}).\n{lines}")
   if findings.any(finding => finding.verdict is :unconnected) { return :unconnected }
   if findings.any(finding => finding.verdict is :not_met(_, _)) { :not_met } else { :success }
 }
 
-fn show_gap(file: cli.File, from: Str, to: Str, display: Display) -> Exit {
+fn show_gap(file: cli.File, from: Str, to: Str, unit: Unit?, places: Places?) -> Exit {
   // The exit code follows the exact smallest gap, so features that can only touch don't overlap.
   claim if succeeds {
     any stackup.gap(_, start, end) returned gap {
@@ -73,11 +77,11 @@ fn show_gap(file: cli.File, from: Str, to: Str, display: Display) -> Exit {
 
   sheet = Sheet.read(io.read_text(file.path()))
   gap = stackup.gap(sheet.drawing, from, to)
-  io.write_stdout(stackup.report(gap, display.scale(sheet.unit)))
+  io.write_stdout(stackup.report(gap, scale_in(unit else sheet.unit, places)))
   if gap.fit().can_overlap { :can_overlap } else { :success }
 }
 
-fn solve(file: cli.File, dimension: Str, display: Display) -> Exit {
+fn solve(file: cli.File, dimension: Str, unit: Unit?, places: Places?) -> Exit {
   // No length passes for safe while a requirement can't be judged.
   claim if succeeds {
     any Sheet.read(_) returned sheet { (result.code == 4) == sheet.drawing.has_unconnected() }
@@ -98,7 +102,7 @@ fn solve(file: cli.File, dimension: Str, display: Display) -> Exit {
 
   sheet = Sheet.read(io.read_text(file.path()))
   solution = stackup.solve(sheet.drawing, dimension)
-  scale = display.scale(sheet.unit_of(dimension))
+  scale = scale_in(unit else sheet.unit_of(dimension), places)
   io.write_stdout(stackup.report_solution(solution, scale))
   if not solution.unconnected.is_empty() { return :unconnected }
   if solution.outcome(scale) is :works { :success } else { :no_length }
@@ -118,10 +122,11 @@ fn run() -> Exit {
   }
 
   match command {
-    :check(file, display) => check(file, display)
-    :gap(file, from, to, display) => show_gap(file, from, to, display)
-    :solve(file, dimension, SolveDisplay { unit, places }) =>
-      solve(file, dimension, Display { unit, places })
+    :check(file, UnitOption { unit }, PlacesOption { places }) => check(file, unit, places)
+    :gap(file, from, to, UnitOption { unit }, PlacesOption { places }) =>
+      show_gap(file, from, to, unit, places)
+    :solve(file, dimension, SolveUnitOption { unit }, PlacesOption { places }) =>
+      solve(file, dimension, unit, places)
   }
 }
 

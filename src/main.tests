@@ -59,7 +59,13 @@ test "help exits with 0, and a mistake in the command with 2" with scenarios {
       "  --places N   decimal places (default: 3 for mm, 4 for in) (0 to 12)",
       "  -h, --help",
     ])
-    expect run_command("solve --help").stdout.contains("(default: that of the dimension's line)")
+    expect run_command("solve --help") == printed(0, [
+      "usage: stackup solve [options] FILE DIMENSION",
+      "find the lengths that meet the requirements",
+      "  --unit UNIT  um, mm, cm, m, thou or in (default: that of the dimension's line)",
+      "  --places N   decimal places (default: 3 for mm, 4 for in) (0 to 12)",
+      "  -h, --help",
+    ])
     expect run_command("check pocket --fast") == refusal(2, "unknown option --fast (see --help)")
   })
 }
