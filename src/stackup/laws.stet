@@ -1,4 +1,6 @@
 // What answers mean for real parts. These are only proofs, and none of this is built.
+part laws/limits, laws/loops
+
 import ./chains { has_no_repeats, is_chain, is_walk, largest_sum, smallest_sum }
 import ./checks
 import ./dimensions { Dimension, Direction, ExactSpan, Link }
@@ -28,265 +30,6 @@ pub spec fn Part.measure(self, dimension: Dimension) -> Int {
 
 pub spec fn is_within(halves: Int, span: ExactSpan) -> Bool {
   span.smallest.halves <= halves <= span.largest.halves
-}
-
-// No part that's made within its tolerances has a gap outside the limits that are given.
-pub proof fn every_good_part_is_covered(drawing: Drawing, from: Str, to: Str, made: Part) {
-  require made.meets(drawing.forest.dimensions)
-  claim if gaps.gap(drawing, from, to) returns gap {
-    is_within(made.distance(from, to), gap.exact_span())
-      and is_within(made.distance(from, to), gap.span.exact())
-  }
-
-  if gaps.gap(drawing, from, to) returns gap {
-    walk_is_covered(drawing.forest.dimensions, gap.links, from, to, made)
-  }
-}
-
-proof fn walk_is_covered(dimensions: [Dimension], links: [Link], from: Str, to: Str, made: Part) {
-  require made.meets(dimensions), is_walk(dimensions, links, from, to)
-  claim smallest_sum(links) <= made.distance(from, to) <= largest_sum(links)
-
-  if links.last() is some(last) {
-    walk_is_covered(dimensions, links[..links.size - 1], from, last.from(), made)
-  }
-}
-
-// A drawing that's accepted has no two different chains between the same features.
-pub proof fn there_is_only_one_chain(drawing: Drawing, a: [Link], b: [Link], from: Str, to: Str) {
-  require is_chain(drawing.forest.dimensions, a, from, to)
-  require is_chain(drawing.forest.dimensions, b, from, to)
-  claim a == b
-
-  used_chains_agree(drawing.forest, a, b, from, to)
-}
-
-// A rejection misses no loop: of two different chains between the same features, at least one has a
-// dimension that it names. So taking those out leaves no feature over-dimensioned.
-pub proof fn every_loop_is_named(
-  features: [Text],
-  dimensions: [Dimension],
-  a: [Link],
-  b: [Link],
-  from: Str,
-  to: Str,
-) {
-  require is_chain(dimensions, a, from, to), is_chain(dimensions, b, from, to), a != b
-  claim if Drawing.new(features, dimensions) fails :over_dimensioned(conflict) {
-    any link in a + b { conflict.names().has(link.dimension.name) }
-  }
-
-  prove every forest: Forest {
-    not (is_used_chain(forest, a, from, to) and is_used_chain(forest, b, from, to))
-  } by {
-    if is_used_chain(forest, a, from, to) and is_used_chain(forest, b, from, to) {
-      used_chains_agree(forest, a, b, from, to)
-    }
-  }
-}
-
-// Each name in a rejection is that of a dimension whose ends are also joined without it.
-pub proof fn every_named_dimension_competes(features: [Text], dimensions: [Dimension], name: Text) {
-  claim if Drawing.new(features, dimensions) fails :over_dimensioned(conflict)
-      and conflict.names().has(name) {
-    any dimension in dimensions {
-      dimension.name == name and has_a_rival(dimensions, dimension)
-    }
-  }
-
-  prove every forest: Forest {
-    every dimension in dimensions {
-      if forest.dimensions == dimensions
-          and forest.share_a_datum(dimension.from, dimension.to)
-          and not forest.uses(dimension) {
-        has_a_rival(dimensions, dimension)
-      }
-    }
-  } by {
-    a_spare_has_a_rival(forest, dimension)
-  }
-}
-
-pub spec fn has_a_rival(dimensions: [Dimension], dimension: Dimension) -> Bool {
-  any rival: List<Link> {
-    is_chain(dimensions, rival, dimension.from, dimension.to)
-      and every link in rival { link.dimension != dimension }
-  }
-}
-
-proof fn a_spare_has_a_rival(forest: Forest, dimension: Dimension) {
-  require forest.share_a_datum(dimension.from, dimension.to), not forest.uses(dimension)
-  claim has_a_rival(forest.dimensions, dimension)
-
-  prove forest.chain(dimension.from, dimension.to) is some(rival)
-    and is_used_chain(forest, rival, dimension.from, dimension.to)
-}
-
-spec fn is_used_chain(forest: Forest, links: [Link], from: Str, to: Str) -> Bool {
-  is_chain(forest.dimensions, links, from, to)
-    and every link in links { forest.uses(link.dimension) }
-}
-
-proof fn used_chains_agree(forest: Forest, a: [Link], b: [Link], from: Str, to: Str) {
-  require is_used_chain(forest, a, from, to), is_used_chain(forest, b, from, to)
-  claim a == b
-
-  // A chain climbs toward the datum and then descends. There's only one way up from a feature, and
-  // one way down to it, so two chains that both start up or both end down share that link.
-  if starts_up(forest, a) and starts_up(forest, b) {
-    used_chains_agree(forest, a[1..], b[1..], a[0].to(), to)
-  } else if ends_down(forest, a) and ends_down(forest, b) {
-    used_chains_agree(forest, a[..a.size - 1], b[..b.size - 1], from, a[a.size - 1].from())
-  } else {
-    // Otherwise one of them only descends and one only climbs, so both are empty.
-    cannot_turn_up(forest, a, from, to)
-    cannot_turn_up(forest, b, from, to)
-  }
-}
-
-proof fn cannot_turn_up(forest: Forest, links: [Link], from: Str, to: Str) {
-  require is_used_chain(forest, links, from, to)
-
-  spec descent = forest.depth(to) - forest.depth(from)
-
-  claim -links.size <= descent <= links.size
-  claim if not starts_up(forest, links) { descent == links.size }
-  claim if not ends_down(forest, links) { descent == -links.size }
-  claim if links.size > 0 { starts_up(forest, links) or ends_down(forest, links) }
-
-  if links.last() is some(last) {
-    before = links[..links.size - 1]
-    cannot_turn_up(forest, before, from, last.from())
-    prove forest.uses(last.dimension)
-    prove leads_down(forest, last) != leads_down(forest, last.reversed())
-    prove if ends_down(forest, before) { leads_down(forest, last) }
-  }
-}
-
-// The link is the one that locates the feature it arrives at.
-spec fn leads_down(forest: Forest, link: Link) -> Bool {
-  forest.locations.get(link.to()) is some(location) and location.via == link
-}
-
-spec fn starts_up(forest: Forest, links: [Link]) -> Bool {
-  links.first() is some(first) and leads_down(forest, first.reversed())
-}
-
-spec fn ends_down(forest: Forest, links: [Link]) -> Bool {
-  links.last() is some(last) and leads_down(forest, last)
-}
-
-// The limits are no wider than they have to be: for each, there's a good part that reaches it.
-pub proof fn each_limit_is_reached(drawing: Drawing, from: Str, to: Str) {
-  claim if gaps.gap(drawing, from, to) returns gap {
-    any made: Part {
-      made.meets(drawing.forest.dimensions)
-        and made.distance(from, to) == gap.exact_span().smallest.halves
-    }
-  }
-
-  claim if gaps.gap(drawing, from, to) returns gap {
-    any made: Part {
-      made.meets(drawing.forest.dimensions)
-        and made.distance(from, to) == gap.exact_span().largest.halves
-    }
-  }
-
-  if gaps.gap(drawing, from, to) returns gap {
-    worst_part_exists(drawing, WorstCase { links: gap.links, stretched: :backward }, from, to)
-    worst_part_exists(drawing, WorstCase { links: gap.links, stretched: :forward }, from, to)
-  }
-}
-
-// The dimensions that `links` follows in the direction `stretched` are made as long as they may be,
-// and all others as short.
-spec data WorstCase { links: List<Link>, stretched: Direction }
-
-spec fn WorstCase.length(self, dimension: Dimension) -> Int {
-  is_stretched = @links.has(Link { dimension, direction: @stretched })
-  if is_stretched {
-    dimension.distance().largest.halves
-  } else {
-    dimension.distance().smallest.halves
-  }
-}
-
-spec fn WorstCase.travel(self, link: Link) -> Int {
-  if link.direction is :forward { @length(link.dimension) } else { -@length(link.dimension) }
-}
-
-spec fn WorstCase.position(self, forest: Forest, feature: Str) -> Int {
-  decreases forest.depth(feature)
-
-  location = forest.locations.get(feature) else return 0
-  link = location.via else return 0
-  @position(forest, link.from()) + @travel(link)
-}
-
-spec fn WorstCase.place(self, forest: Forest, features: [Text]) -> SpecMap<Text, Position> {
-  claim every feature in features { result.get(feature)?.halves == @position(forest, feature) }
-
-  last = features.last() else return SpecMap<Text, Position>()
-  position = Position { halves: @position(forest, last) }
-  @place(forest, features[..features.size - 1]).with_entry(last, position)
-}
-
-spec fn WorstCase.is_made_as(self, made: Part, dimensions: [Dimension]) -> Bool {
-  every dimension in dimensions {
-    made.distance(dimension.from, dimension.to) == @length(dimension)
-  }
-}
-
-spec fn WorstCase.limit(self, links: [Link]) -> Int {
-  if @stretched is :forward { largest_sum(links) } else { smallest_sum(links) }
-}
-
-proof fn worst_part_exists(drawing: Drawing, worst: WorstCase, from: Str, to: Str) {
-  spec forest = drawing.forest
-
-  require is_chain(forest.dimensions, worst.links, from, to)
-
-  claim any made: Part {
-    made.meets(forest.dimensions) and made.distance(from, to) == worst.limit(worst.links)
-  }
-
-  made = Part { positions: worst.place(forest, forest.locations.keys()) }
-  placing_makes_the_worst_case(drawing, worst, made)
-  walk_reaches_its_limit(forest.dimensions, worst, made, worst.links, from, to)
-}
-
-proof fn placing_makes_the_worst_case(drawing: Drawing, worst: WorstCase, made: Part) {
-  spec forest = drawing.forest
-
-  require identical(made.positions, worst.place(forest, forest.locations.keys()))
-
-  claim worst.is_made_as(made, forest.dimensions)
-
-  prove every dimension in forest.dimensions {
-    made.distance(dimension.from, dimension.to) == worst.length(dimension)
-  } by {
-    prove forest.uses(dimension)
-    prove forest.has(dimension.from) and forest.has(dimension.to)
-    prove worst.position(forest, dimension.to) - worst.position(forest, dimension.from)
-      == worst.length(dimension)
-  }
-}
-
-proof fn walk_reaches_its_limit(
-  dimensions: [Dimension],
-  worst: WorstCase,
-  made: Part,
-  links: [Link],
-  from: Str,
-  to: Str,
-) {
-  require worst.is_made_as(made, dimensions), is_walk(dimensions, links, from, to)
-  require every link in links { worst.travel(link) == worst.limit([link]) }
-  claim made.distance(from, to) == worst.limit(links)
-
-  if links.last() is some(last) {
-    walk_reaches_its_limit(dimensions, worst, made, links[..links.size - 1], from, last.from())
-  }
 }
 
 // Every part that's made within its tolerances satisfies the requirement.
