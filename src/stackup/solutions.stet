@@ -111,8 +111,8 @@ pub fn solve(drawing: Drawing, name: Str) -> Solution fails UnknownDimension | T
     invariant if has_no_halves(dimensions) { is_whole(least?.halves) and is_whole(most?.halves) }
 
     allowed = allowed_lengths(drawing, requirement, dimension)
-    tighten(edit least, :least, allowed.least, requirement.name)
-    tighten(edit most, :most, allowed.most, requirement.name)
+    least = tightened(least, :least, allowed.least, requirement.name)
+    most = tightened(most, :most, allowed.most, requirement.name)
   }
 
   unconnected = drawing.requirements.filter(it => not drawing.forest.connects(it.from, it.to))
@@ -178,14 +178,13 @@ fn Side.is_tighter(self, bound: i128, than: i128) -> Bool {
 }
 
 // The tightest bound so far. It needn't fit in a Length, since a tighter one may follow.
-type Candidate { halves: i128, requirement: Text }
+type Candidate { halves: i128, requirement: Str }
 
 // Takes in one requirement's bound on that side, if it has one. The earlier requirement wins a tie.
-fn tighten(edit tightest: Candidate?, side: Side, bound: i128?, requirement: Str) {
-  halves = bound else return
-  if tightest is not some(best) or side.is_tighter(halves, than: best.halves) {
-    tightest = Candidate { halves, requirement }
-  }
+fn tightened(tightest: Candidate?, side: Side, bound: i128?, requirement: Str) -> Candidate? {
+  halves = bound else return tightest
+  if tightest is some(best) and not side.is_tighter(halves, than: best.halves) { return best }
+  Candidate { halves, requirement }
 }
 
 fn to_bound(tightest: Candidate?, side: Side) -> Bound? {
